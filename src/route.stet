@@ -1,0 +1,113 @@
+// A route is a list of legs, each of which runs from one junction to the next.
+import ./compass { Bearing, Side }
+
+pub type Meters = Int where it >= 0
+
+// A junction's position in the trail's list of junctions.
+pub type JunctionId = Size
+
+pub data Landmark {
+  name: Text,
+  at: Meters,   // The distance from the start of its leg.
+  side: Side?,  // This is none for something on the path itself, such as a bridge.
+}
+
+pub data Leg {
+  from: JunctionId,
+  to: JunctionId,
+  meters: Meters,
+  climb: Meters = 0,
+  descent: Meters = 0,
+  leaving: Bearing,                // The walker's heading at the start of the leg.
+  arriving: Bearing,               // Their heading at its end.
+  way: Text = "",                  // The name of the road or the track, if it has one.
+  landmarks: List<Landmark> = [],  // In the order in which they're passed.
+} where every landmark in landmarks { landmark.at <= meters }
+
+pub data Totals { meters: Int, climb: Int, descent: Int }
+
+pub fn totals(legs: [Leg]) -> Totals {
+  Totals {
+    meters: legs.sum(leg => leg.meters),
+    climb: legs.sum(leg => leg.climb),
+    descent: legs.sum(leg => leg.descent),
+  }
+}
+
+// Says whether the legs lead from `start` to `end`, each beginning where the one before it ended.
+pub spec fn leads(legs: [Leg], start: Int, end: Int) -> Bool {
+  if legs.size == 0 { return start == end }
+  legs[0].from == start
+    and legs[legs.size - 1].to == end
+    and every i in 1..legs.size { legs[i - 1].to == legs[i].from }
+}
+
+spec fn is_same_spot(out: Landmark, home: Landmark, leg_meters: Int) -> Bool {
+  home.name == out.name
+    and home.at + out.at == leg_meters
+    and (home.side == :left) == (out.side == :right)
+    and (home.side == :right) == (out.side == :left)
+}
+
+// Says whether `home` covers the same ground as `out`, the other way.
+pub spec fn retraces(home: Leg, out: Leg) -> Bool {
+  count = out.landmarks.size
+  home.from == out.to
+    and home.to == out.from
+    and home.meters == out.meters
+    and home.way == out.way
+    and home.climb == out.descent
+    and home.descent == out.climb
+    and (home.leaving - out.arriving).abs() == 180
+    and (home.arriving - out.leaving).abs() == 180
+    and home.landmarks.size == count
+    and every i in 0..count {
+      is_same_spot(out.landmarks[count - 1 - i], home.landmarks[i], out.meters)
+    }
+}
+
+fn Leg.reversed(self) -> Leg {
+  claim retraces(result, self)
+
+  Leg {
+    from: @to,
+    to: @from,
+    meters: @meters,
+    climb: @descent,
+    descent: @climb,
+    leaving: compass.opposite(@arriving),
+    arriving: compass.opposite(@leaving),
+    way: @way,
+    landmarks: @landmarks.reversed().map(landmark => Landmark {
+      name: landmark.name,
+      at: @meters - landmark.at,
+      side: landmark.side.map(side => side.other()),
+    }),
+  }
+}
+
+pub fn reversed(legs: [Leg]) -> List<Leg> {
+  claim result.size == legs.size
+  claim every i in 0..legs.size { retraces(result[i], legs[legs.size - 1 - i]) }
+  claim result.sum(leg => leg.meters) == legs.sum(leg => leg.meters)
+  claim result.sum(leg => leg.climb) == legs.sum(leg => leg.descent)
+  claim result.sum(leg => leg.descent) == legs.sum(leg => leg.climb)
+  claim every start: Int, end: Int { leads(result, end, start) == leads(legs, start, end) }
+
+  var home = List<Leg>()
+  for leg in reverse legs { home.push(leg.reversed()) }
+  home
+}
+
+// Each junction of the walk home has the mirror image of its turn on the walk out.
+pub proof fn reversing_swaps_left_and_right(out: [Leg], junction: Int) {
+  require 1 <= junction < out.size
+
+  spec home = reversed(out)
+  spec same_junction = out.size - junction
+
+  claim compass.are_mirror_images(
+    compass.turn_between(out[junction - 1].arriving, out[junction].leaving),
+    compass.turn_between(home[same_junction - 1].arriving, home[same_junction].leaving),
+  )
+}
