@@ -1,0 +1,48 @@
+test "each kind of line is read" {
+  expect parse(each("", " \t", "  # a comment")) is none
+  expect parse("trail Camino  Francés ") == :trail("Camino Francés")
+  expect parse("place\tZubiri") == :place("Zubiri")
+  expect parse("junction") == :junction("")
+  expect parse("  side 360") == :side(0)
+  expect parse("landmark 30 m, left, a cross, in stone")
+    == :landmark(Landmark { name: "a cross, in stone", at: 30, side: :left })
+  expect parse("landmark 0m,here,a gate")
+    == :landmark(Landmark { name: "a gate", at: 0, side: none })
+}
+
+test "a walk's details come in any order, and only its bearing is required" {
+  expect parse("walk 900 m, bearing 90")
+    == :walk(Walk { meters: 900, climb: 0, descent: 0, leaving: 90, arriving: 90, way: "" })
+  expect parse("walk 900 m, down 5 m, bearing 90 to 0, up 70 m, on Calle Mayor, Burguete")
+    == :walk(Walk {
+      meters: 900,
+      climb: 70,
+      descent: 5,
+      leaving: 90,
+      arriving: 0,
+      way: "Calle Mayor, Burguete",
+    })
+}
+
+table BadLine     | line: Str                               | message: Str {
+  keyword         | "wlak 5 m"                              | `a line can't begin with "wlak"`
+  control         | "place A\u{1b}[2J"                      | "the line has a control character in it"
+  no_name         | "place"                                 | `"place" needs a name`
+  thousands_comma | "walk 1,200 m, bearing 0"               | `expected whole meters, such as "1200 m", but found "1"`
+  thousands_point | "walk 1.200 m"                          | `expected whole meters, such as "1200 m", but found "1.200 m"`
+  kilometers      | "walk 2 km"                             | `expected whole meters, such as "1200 m", but found "2 km"`
+  negative        | "walk 5 m, up -2 m"                     | `expected whole meters, such as "1200 m", but found "-2 m"`
+  no_length       | "walk 0 m, bearing 0"                   | "a walk has to be at least 1 m long"
+  no_bearing      | "walk 5 m, up 1 m"                      | "a walk needs a bearing"
+  wide_bearing    | "walk 5 m, bearing 0 to 361"            | `expected a bearing from 0 to 360, but found "361"`
+  repeated        | "walk 5 m, up 1 m, up 2 m"              | `"up" is given twice`
+  detail          | "walk 5 m, climb 1 m"                   | `expected bearing, up, down or on, but found "climb 1 m"`
+  late_climb      | "walk 5 m, bearing 0, on N-135, up 2 m" | `"up 2 m" has to come before "on"`
+  no_side         | "landmark 5 m, a cross"                 | `expected left, right or here, but found "a cross"`
+  no_landmark     | "landmark 5 m, left"                    | `"landmark" needs a name`
+}
+
+test "a bad line is refused, with the reason" {
+  bad = each(BadLine.all)
+  expect parse(bad.line) fails Mistake { message: bad.message }
+}
