@@ -1,0 +1,58 @@
+const sample = """
+  trail Test
+  place A
+    walk 500 m, bearing 0 to 10, up 30 m, on the lane
+      landmark 400 m, right, a barn
+      landmark 100 m, left, a well
+  junction
+    side 270
+    walk 200 m, bearing 90
+  place B
+  """
+
+test "a main path is read, with every way out of each junction" {
+  found = read(sample)
+  expect found.title == "Test"
+  expect found.junctions == [
+    Junction { name: "A", is_place: true, ways: Set.of([0]) },
+    Junction { name: "", is_place: false, ways: Set.of([90, 190, 270]) },
+    Junction { name: "B", is_place: true, ways: Set.of([270]) },
+  ]
+  expect found.main.map(leg => (leg.from, leg.to, leg.meters)) == [(0, 1, 500), (1, 2, 200)]
+  expect found.main[0].landmarks.map(landmark => landmark.name) == ["a well", "a barn"]
+}
+
+test "a file from Windows reads the same" {
+  expect read("\u{feff}" + sample.replace("\n", "\r\n")) == read(sample)
+}
+
+// Reads lines that are separated by semicolons, with "walk" standing for any good walk.
+fn complaint(lines: Str) -> Text {
+  _ = read(lines.replace("walk;", "walk 5 m, bearing 0;").replace(";", "\n")) catch e {
+    return "{e.line_number}: {e.message}"
+  }
+
+  "none"
+}
+
+test "lines that don't make a main path are refused, with the line's number" {
+  expect complaint("") == "1: the file describes no trail"
+  expect complaint("# hello;place A") == `2: the file has to begin with "trail" and a title`
+  expect complaint("trail T;trail U") == "2: a file describes only one trail"
+  expect complaint("trail T;;oops") == `3: a line can't begin with "oops"`
+  expect complaint("trail T;place A") == "2: the main path needs at least one walk"
+  expect complaint("trail T;walk;") == "2: a walk has to follow a place or a junction"
+  expect complaint("trail T;place A;walk;walk;") == "4: a walk has to follow a place or a junction"
+  expect complaint("trail T;place A;place B") == "3: there has to be a walk between two junctions"
+  expect complaint("trail T;place A;walk;;") == "3: the last walk has to end at a place"
+  expect complaint("trail T;place É;walk;junction é") == `4: "é" has already been described`
+  expect complaint("trail T;place A;walk;side 9") == "4: a side way has to follow its junction"
+  expect complaint("trail T;place A;landmark 1 m, left, x")
+    == "3: a landmark has to follow its walk"
+  expect complaint("trail T;place A;walk;landmark 6 m, left, x")
+    == "4: the landmark is at 6 m, but its walk is only 5 m long"
+  expect complaint(each("trail T;place A;walk;junction", "trail T;junction;walk;place A"))
+    == "4: the main path has to begin and end at a place"
+  expect complaint("trail T;place A;walk 9223372036854775807 m, bearing 0;junction;walk;")
+    == "5: that's too far to add up"
+}
