@@ -103,6 +103,8 @@ fn Reader.end_walk(edit self, to: JunctionId) {
 
   @junctions[from].ways.add(walk.leaving)
   @junctions[to].ways.add(compass.opposite(walk.arriving))
+
+  // allow(slow-guard): each leg's landmarks are only checked once, here.
   @legs.push(Leg {
     from,
     to,

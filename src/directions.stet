@@ -1,0 +1,69 @@
+// Works out what the walker does at each junction, and folds the uneventful stretches together.
+import ./compass { Turn }
+import ./route { Leg }
+
+// A leg, and what it takes to get onto it from the leg before.
+pub data Move {
+  leg: Leg,
+  turn: Turn?,  // This is none at the start of the route.
+}
+
+// One instruction on a card. Its first move is spelled out, and the others are folded into it.
+pub type Step = List<Move>
+
+// Says whether these are the route's legs, each with the turn that its junction calls for.
+pub spec fn follows(moves: [Move], legs: [Leg]) -> Bool {
+  moves.size == legs.size
+    and every i in 0..legs.size { moves[i].leg == legs[i] }
+    and every i in 1..legs.size {
+      moves[i].turn == compass.turn_between(legs[i - 1].arriving, legs[i].leaving)
+    }
+}
+
+pub fn moves_along(legs: [Leg]) -> List<Move> {
+  claim follows(result, legs)
+
+  List.filled_by(legs.size, i => {
+    if i == 0 { Move { leg: legs[i], turn: none } } else { move_between(legs[i - 1], legs[i]) }
+  })
+}
+
+fn move_between(before: Leg, leg: Leg) -> Move {
+  Move { leg, turn: compass.turn_between(before.arriving, leg.leaving) }
+}
+
+fn Move.is_eventful(self) -> Bool { @turn != :straight }
+
+pub fn fold(moves: [Move]) -> List<Step> {
+  claim result.flat_map(step => step) == moves
+  claim every step in result { step.size > 0 }
+
+  // No turn is folded away.
+  claim every step in result {
+    every i in 1..step.size { step[i].turn == :straight }
+  }
+
+  // All that can be folded is.
+  claim every i in 1..result.size { result[i][0].is_eventful() }
+
+  split_before(moves, move => move.is_eventful())
+}
+
+// Cuts the moves into runs, with a cut before each move that `begins_run` picks.
+fn split_before(moves: [Move], begins_run: fn(Move) -> Bool) -> List<List<Move>> {
+  claim result.flat_map(run => run) == moves
+  claim every run in result {
+    run.size > 0 and every i in 1..run.size { not begins_run(run[i]) }
+  }
+
+  claim every i in 1..result.size { begins_run(result[i][0]) }
+
+  var runs = List<List<Move>>(), run = List<Move>()
+  for move in moves {
+    if not run.is_empty() and begins_run(move) { runs.push(replace(edit run, [])) }
+    run.push(move)
+  }
+
+  if not run.is_empty() { runs.push(run) }
+  runs
+}
