@@ -5,7 +5,8 @@ import ./route { Leg }
 // A leg, and what it takes to get onto it from the leg before.
 pub data Move {
   leg: Leg,
-  turn: Turn?,  // This is none at the start of the route.
+  turn: Turn?,                // This is none at the start of the route.
+  changes_way: Bool = false,  // The leg before was on another road or track.
 }
 
 // One instruction on a card. Its first move is spelled out, and the others are folded into it.
@@ -29,7 +30,11 @@ pub fn moves_along(legs: [Leg]) -> List<Move> {
 }
 
 fn move_between(before: Leg, leg: Leg) -> Move {
-  Move { leg, turn: compass.turn_between(before.arriving, leg.leaving) }
+  Move {
+    leg,
+    turn: compass.turn_between(before.arriving, leg.leaving),
+    changes_way: leg.way != before.way,
+  }
 }
 
 fn Move.is_eventful(self) -> Bool { @turn != :straight }

@@ -1,6 +1,6 @@
 // A trail, as its volunteers describe it.
 import ./compass { Bearing }
-import ./route { Leg }
+import ./route { JunctionId, Leg }
 
 pub data Junction {
   name: Text,  // This is empty if the junction has no name.
@@ -14,4 +14,9 @@ pub data Trail { title: Text, junctions: List<Junction>, main: List<Leg> }
 
 pub fn is_numbered_in_order(main: [Leg]) -> Bool {
   every i, leg in main { leg.from == i and leg.to == i + 1 }
+}
+
+pub fn Trail.name_of(self, id: JunctionId) -> Text {
+  name = @junctions[id].name
+  if name.is_empty() { "the junction" } else { name }
 }
