@@ -1,6 +1,7 @@
 // Puts the lines of a trail file together, and refuses a file that doesn't describe a whole trail.
 import unicode
-import ./compass
+import ./alternatives { Alternative }
+import ./compass { Bearing }
 import ./route { JunctionId, Landmark, Leg }
 import ./statements { Mistake, Statement, Walk, mistake }
 import ./trail { Junction, Trail }
@@ -12,12 +13,16 @@ type Position =
   | unstarted
   | at_junction(JunctionId)
   | walking(from: JunctionId, walk: Walk, landmarks: List<Landmark>)
+  | rejoined
 
 type Reader {
   title: Text,
   junctions: List<Junction> = [],
   ids_by_name: Map<Text, JunctionId> = Map(),
-  legs: List<Leg> = [],
+  main: List<Leg> = [],  // This is empty until the whole main path has been read.
+  alternatives: Map<Text, Alternative> = Map(),  // By the keys of their names.
+  alternative: Text = "",  // The name of the one that's being read, if any.
+  legs: List<Leg> = [],  // Those of the path that's being read.
   position: Position = :unstarted,
   all_meters: Int = 0,  // If this fits in an Int, so does every total of every route.
 }
@@ -36,7 +41,9 @@ pub fn read(text: Str) -> Trail {
       }
     }
 
-    (reader else fail mistake("the file describes no trail")).finish()
+    var finished = reader else fail mistake("the file describes no trail")
+    finished.end_path()
+    finished.trail()
   } catch Mistake(e) {
     fail FileError { line_number: last_line_number, message: e.message }
   }
@@ -48,6 +55,10 @@ fn Reader.new(first: Statement) -> Reader {
 }
 
 fn Reader.add(edit self, statement: Statement) {
+  if @position is :rejoined and statement is not :alternative(_) {
+    fail mistake("only another alternative can follow \"to\"")
+  }
+
   match statement {
     :trail(_) => fail mistake("a file describes only one trail")
     :place(name) => @add_junction(Junction { name, is_place: true })
@@ -58,10 +69,17 @@ fn Reader.add(edit self, statement: Statement) {
     }
     :walk(walk) => @start_walk(walk)
     :landmark(landmark) => @add_landmark(landmark)
+    :alternative(name) => @start_alternative(name)
+    :from(name) => @leave_main_path(name)
+    :to(name) => @rejoin_main_path(name)
   }
 }
 
 fn Reader.add_junction(edit self, junction: Junction) {
+  if @position is :unstarted and not @alternative.is_empty() {
+    fail mistake("an alternative has to begin with \"from\"")
+  }
+
   id = @junctions.size
   if not junction.name.is_empty() {
     key = unicode.name_key(junction.name)
@@ -114,16 +132,84 @@ fn Reader.end_walk(edit self, to: JunctionId) {
     leaving: walk.leaving,
     arriving: walk.arriving,
     way: walk.way,
+    alternative: @alternative,
     landmarks: landmarks.sorted_by(landmark => landmark.at),
   })
 }
 
-fn Reader.finish(self) -> Trail {
+fn Reader.start_alternative(edit self, name: Str) {
+  @end_path()
+  if @alternatives.has(unicode.name_key(name)) {
+    fail mistake("there's already an alternative named \"{name}\"")
+  }
+
+  @alternative = name
+  @position = :unstarted
+}
+
+fn Reader.leave_main_path(edit self, name: Str) {
+  if @alternative.is_empty() or @position is not :unstarted {
+    fail mistake("\"from\" has to follow \"alternative\"")
+  }
+
+  @position = :at_junction(@main_junction(name))
+}
+
+fn Reader.rejoin_main_path(edit self, name: Str) {
+  if @alternative.is_empty() { fail mistake("only an alternative ends with \"to\"") }
+  to = @main_junction(name)
+  @end_walk(to)
+  @position = :rejoined
+
+  described = replace(edit @legs, [])
+  from = described[0].from
+  @check_parting(from, described[0].leaving)
+  @check_parting(to, compass.opposite(described[described.size - 1].arriving))
+
+  // It may have been surveyed from either end.
+  legs = if from <= to { described } else { route.reversed(described) }
+  @alternatives[unicode.name_key(@alternative)] = Alternative {
+    name: @alternative,
+    start: min(from, to),
+    end: max(from, to),
+    legs,
+  }
+}
+
+fn Reader.main_junction(self, name: Str) -> JunctionId {
+  if @ids_by_name.get(unicode.name_key(name)) is some(id) and id <= @main.size { return id }
+  fail mistake("\"{name}\" isn't on the main path")
+}
+
+// If two paths left a junction on one bearing, no direction could tell them apart.
+fn Reader.check_parting(self, id: JunctionId, bearing: Bearing) {
+  follows_onward = id < @main.size and @main[id].leaving == bearing
+  follows_back = id > 0 and compass.opposite(@main[id - 1].arriving) == bearing
+  if follows_onward or follows_back {
+    fail mistake("\"{@alternative}\" has the main path's own bearing at \"{@junctions[id].name}\"")
+  }
+}
+
+fn Reader.end_path(edit self) {
+  if not @alternative.is_empty() {
+    if @position is not :rejoined { fail mistake("\"{@alternative}\" has to end with \"to\"") }
+    return
+  }
+
   if @position is :walking(..) { fail mistake("the last walk has to end at a place") }
   if @legs.is_empty() { fail mistake("the main path needs at least one walk") }
   if not (@junctions[0].is_place and @junctions[@legs.size].is_place) {
     fail mistake("the main path has to begin and end at a place")
   }
 
-  Trail { title: @title, junctions: @junctions, main: @legs }
+  @main = replace(edit @legs, [])
+}
+
+fn Reader.trail(self) -> Trail {
+  Trail {
+    title: @title,
+    junctions: @junctions,
+    main: @main,
+    alternatives: @alternatives.values().sorted_by(each => each.rank()),
+  }
 }

@@ -56,3 +56,35 @@ test "lines that don't make a main path are refused, with the line's number" {
   expect complaint("trail T;place A;walk 9223372036854775807 m, bearing 0;junction;walk;")
     == "5: that's too far to add up"
 }
+
+test "an alternative that's described from its far end is turned around" {
+  onward = read(sample + "\nalternative Low\nfrom a\nwalk 9 m, bearing 80 to 5, up 2 m\nto B")
+  back = read(sample + "\nalternative Low\nfrom B\nwalk 9 m, bearing 185 to 260, down 2 m\nto A")
+  expect back == onward
+  expect onward.alternatives.map(each => (each.name, each.start, each.end)) == [("Low", 0, 2)]
+  expect onward.junctions[0].ways == Set.of([0, 80])
+  expect onward.junctions[2].ways == Set.of([270, 185])
+}
+
+test "lines that don't make an alternative are refused" {
+  main = "trail T;place A;walk 5 m, bearing 90;place B"
+  expect complaint("{main};from A") == `5: "from" has to follow "alternative"`
+  expect complaint("{main};walk;to A") == `6: only an alternative ends with "to"`
+
+  begun = "{main};alternative X"
+  expect complaint("{begun};place C") == `6: an alternative has to begin with "from"`
+  expect complaint("{begun};from C") == `6: "C" isn't on the main path`
+  expect complaint("{begun};from A;from A") == `7: "from" has to follow "alternative"`
+  expect complaint("{begun};from A;to B") == "7: there has to be a walk between two junctions"
+  expect complaint("{begun};from A;walk;") == `7: "X" has to end with "to"`
+  expect complaint("{begun};from A;walk;alternative Y") == `8: "X" has to end with "to"`
+  expect complaint("{begun};from A;walk;place C;walk;to C") == `10: "C" isn't on the main path`
+  expect complaint("{begun};from A;walk;to B;walk;")
+    == `9: only another alternative can follow "to"`
+  expect complaint("{begun};from A;walk;to B;alternative x")
+    == `9: there's already an alternative named "x"`
+  expect complaint("{begun};from A;walk 5 m, bearing 90 to 0;to B")
+    == `8: "X" has the main path's own bearing at "A"`
+  expect complaint("{begun};from A;walk 5 m, bearing 0 to 90;to B")
+    == `8: "X" has the main path's own bearing at "B"`
+}

@@ -21,6 +21,7 @@ pub data Leg {
   leaving: Bearing,                // The walker's heading at the start of the leg.
   arriving: Bearing,               // Their heading at its end.
   way: Text = "",                  // The name of the road or the track, if it has one.
+  alternative: Text = "",          // The name of the one that the leg is part of, if any.
   landmarks: List<Landmark> = [],  // In the order in which they're passed.
 } where every landmark in landmarks { landmark.at <= meters }
 
@@ -56,6 +57,7 @@ pub spec fn retraces(home: Leg, out: Leg) -> Bool {
     and home.to == out.from
     and home.meters == out.meters
     and home.way == out.way
+    and home.alternative == out.alternative
     and home.climb == out.descent
     and home.descent == out.climb
     and (home.leaving - out.arriving).abs() == 180
@@ -78,6 +80,7 @@ fn Leg.reversed(self) -> Leg {
     leaving: compass.opposite(@arriving),
     arriving: compass.opposite(@leaving),
     way: @way,
+    alternative: @alternative,
     landmarks: @landmarks.reversed().map(landmark => Landmark {
       name: landmark.name,
       at: @meters - landmark.at,

@@ -10,6 +10,9 @@ pub type Statement =
   | side(Bearing)
   | walk(Walk)
   | landmark(Landmark)
+  | alternative(Text)
+  | from(Text)
+  | to(Text)
 
 pub data Walk {
   meters: Meters,
@@ -41,6 +44,9 @@ pub fn parse(line: Str) -> Statement? {
     "side" => :side(parse_bearing(rest))
     "walk" => :walk(parse_walk(rest))
     "landmark" => :landmark(parse_landmark(rest))
+    "alternative" => :alternative(parse_name(keyword, rest))
+    "from" => :from(parse_name(keyword, rest))
+    "to" => :to(parse_name(keyword, rest))
     else => fail mistake("a line can't begin with \"{keyword}\"")
   }
 }
