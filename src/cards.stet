@@ -1,14 +1,22 @@
 // Puts directions into words.
 import ./compass { Turn }
 import ./directions { Move, Step }
-import ./route { Landmark, Leg }
+import ./itinerary { Itinerary }
+import ./route { Landmark }
 import ./trail { Trail }
 import ./units
 
 // A line of a card. Its mark is the distance walked that day, in meters.
 data Row { mark: Int?, text: Text }
 
-pub fn card(trail: Trail, steps: [Step]) -> Text {
+pub fn write(trail: Trail, itinerary: Itinerary) -> Text {
+  var text = "{trail.title}\n"
+  if not itinerary.via.is_empty() { text.add("Via {itinerary.via.join("; ")}\n") }
+  text.add("\n{card(trail, directions.fold(itinerary.moves))}")
+  text
+}
+
+fn card(trail: Trail, steps: [Step]) -> Text {
   legs = steps.flat_map(step => step.map(move => move.leg))
   start = trail.name_of(legs[0].from)
   end = trail.name_of(legs[legs.size - 1].to)
@@ -18,6 +26,7 @@ pub fn card(trail: Trail, steps: [Step]) -> Text {
     opening = if index == 0 { departure(trail, step[0]) } else { instruction(trail, step[0]) }
     totals = route.totals(step.map(move => move.leg))
     rows.push(Row { mark, text: opening })
+    if step[0].changes_path { rows.push(Row { mark: none, text: new_path(step[0]) }) }
     rows.push(Row { mark: none, text: "Walk {units.summary(totals)}." })
     rows.append(sights(trail, step, mark))
     mark += totals.meters
@@ -55,6 +64,11 @@ fn instruction(trail: Trail, move: Move) -> Text {
   }
 
   "At {trail.name_of(move.leg.from)}, {turn_words(turn)}{way}."
+}
+
+fn new_path(move: Move) -> Text {
+  if move.leg.alternative.is_empty() { return "This is the main path again." }
+  "This is the alternative \"{move.leg.alternative}\"."
 }
 
 fn turn_words(turn: Turn) -> Text {

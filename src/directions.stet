@@ -5,8 +5,9 @@ import ./route { Leg }
 // A leg, and what it takes to get onto it from the leg before.
 pub data Move {
   leg: Leg,
-  turn: Turn?,                // This is none at the start of the route.
-  changes_way: Bool = false,  // The leg before was on another road or track.
+  turn: Turn?,                 // This is none at the start of the route.
+  changes_way: Bool = false,   // The leg before was on another road or track.
+  changes_path: Bool = false,  // An alternative begins or ends here.
 }
 
 // One instruction on a card. Its first move is spelled out, and the others are folded into it.
@@ -25,8 +26,12 @@ pub fn moves_along(legs: [Leg]) -> List<Move> {
   claim follows(result, legs)
 
   List.filled_by(legs.size, i => {
-    if i == 0 { Move { leg: legs[i], turn: none } } else { move_between(legs[i - 1], legs[i]) }
+    if i == 0 { first_move(legs[i]) } else { move_between(legs[i - 1], legs[i]) }
   })
+}
+
+fn first_move(leg: Leg) -> Move {
+  Move { leg, turn: none, changes_path: not leg.alternative.is_empty() }
 }
 
 fn move_between(before: Leg, leg: Leg) -> Move {
@@ -34,10 +39,11 @@ fn move_between(before: Leg, leg: Leg) -> Move {
     leg,
     turn: compass.turn_between(before.arriving, leg.leaving),
     changes_way: leg.way != before.way,
+    changes_path: leg.alternative != before.alternative,
   }
 }
 
-fn Move.is_eventful(self) -> Bool { @turn != :straight }
+fn Move.is_eventful(self) -> Bool { @turn != :straight or @changes_path }
 
 pub fn fold(moves: [Move]) -> List<Step> {
   claim result.flat_map(step => step) == moves

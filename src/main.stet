@@ -3,9 +3,8 @@ import cli
 import io
 import system
 import ./cards
-import ./directions
+import ./itinerary { Choices }
 import ./reader
-import ./route
 import ./trail { Trail }
 
 // Turns one description of a trail into walking directions, in either direction.
@@ -13,11 +12,12 @@ type Command =
   | cards(file: cli.File, CardOptions)  // print the cards for a walk
 
 data CardOptions {
-  reverse: Bool,  // walk from the trail's end to its start
+  via: List<Text>,  // take this alternative (may be repeated)
+  reverse: Bool,    // walk from the trail's end to its start
 }
 
 Command is cli.Cli
-CardOptions is cli.Cli { reverse as "-r --reverse" }
+CardOptions is cli.Cli { via as "--via ALTERNATIVE", reverse as "-r --reverse" }
 
 data Failure { exit_code: u8, message: Text }
 
@@ -36,8 +36,12 @@ fn load(file: cli.File) -> Trail {
 }
 
 fn write_cards(trail: Trail, options: CardOptions) -> Text {
-  legs = if options.reverse { route.reversed(trail.main) } else { trail.main }
-  "{trail.title}\n\n{cards.card(trail, directions.fold(directions.moves_along(legs)))}"
+  choices = Choices { via: options.via, is_reversed: options.reverse }
+  planned = itinerary.plan(trail, choices) catch e {
+    fail Failure { exit_code: refused, message: e.message }
+  }
+
+  cards.write(trail, planned)
 }
 
 fn run(command: Command) {

@@ -20,6 +20,41 @@ const hill = """
 
   """
 
+const valley = """
+  trail Along the valley
+  place Aldea
+    walk 1000 m, bearing 90
+  place Barrio
+    walk 1000 m, bearing 90
+  place Castro
+    walk 1000 m, bearing 90
+  place Dehesa
+
+  alternative Ridge
+  from Aldea
+    walk 800 m, bearing 0 to 90, up 300 m
+  place Alto
+    walk 1700 m, bearing 100 to 180, down 300 m
+  to Castro
+
+  alternative Río
+  from Barrio
+    walk 2100 m, bearing 180 to 0
+  to Dehesa
+
+  alternative Meadow
+  from Castro
+    walk 1200 m, bearing 170 to 10
+  to Dehesa
+
+  alternative Chapel
+  from Barrio
+    walk 150 m, bearing 0
+  place the chapel
+    walk 150 m, bearing 180
+  to Barrio
+  """
+
 fn with_trail(text: Str, scene: fn()) {
   scenarios.run(main, autostart: false, files: [("t", text)], scene)
 }
@@ -76,6 +111,76 @@ test "the walk out and the walk home" with scenarios {
           2.800  Arrive at Aldea.
         """,
     )
+  })
+}
+
+test "where two alternatives meet, the turn is from one to the other" with scenarios {
+  with_trail(valley, () => {
+    expect_output(
+      "cards t --via meadow --via ridge --via Ridge",
+      """
+        Along the valley
+        Via Ridge; Meadow
+
+        Aldea to Dehesa
+        3.7 km, up 300 m, down 300 m
+
+             km
+          0.000  Leave Aldea heading north (0°).
+                 This is the alternative "Ridge".
+                 Walk 2.5 km, up 300 m, down 300 m.
+          0.800    Pass through Alto.
+          2.500  At Castro, go straight on.
+                 This is the alternative "Meadow".
+                 Walk 1.2 km.
+          3.700  Arrive at Dehesa.
+        """,
+    )
+  })
+}
+
+test "a side trip on the walk home" with scenarios {
+  with_trail(valley, () => {
+    expect_output(
+      "cards t --via chapel -r",
+      """
+        Along the valley
+        Via Chapel
+
+        Dehesa to Aldea
+        3.3 km
+
+             km
+          0.000  Leave Dehesa heading west (270°).
+                 Walk 2 km.
+          1.000    Pass through Castro.
+          2.000  At Barrio, turn right.
+                 This is the alternative "Chapel".
+                 Walk 150 m.
+          2.150  At the chapel, turn back.
+                 Walk 150 m.
+          2.300  At Barrio, turn right.
+                 This is the main path again.
+                 Walk 1 km.
+          3.300  Arrive at Aldea.
+        """,
+    )
+  })
+}
+
+test "alternatives that overlap or don't exist are refused" with scenarios {
+  with_trail(valley, () => {
+    expect_failure(
+      "cards t --via rio --via ridge",
+      1,
+      `"Ridge" and "Río" can't both be chosen: both replace the main path from Barrio to Castro`,
+    )
+    expect_failure(
+      "cards t --via ridge --via chapel -r",
+      1,
+      `"Ridge" and "Chapel" can't both be chosen: the first bypasses Barrio, where the second begins`,
+    )
+    expect_failure("cards t --via Coast", 1, `no alternative is named "Coast"`)
   })
 }
 

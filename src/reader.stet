@@ -1,7 +1,7 @@
 // Puts the lines of a trail file together, and refuses a file that doesn't describe a whole trail.
-import unicode
 import ./alternatives { Alternative }
 import ./compass { Bearing }
+import ./names
 import ./route { JunctionId, Landmark, Leg }
 import ./statements { Mistake, Statement, Walk, mistake }
 import ./trail { Junction, Trail }
@@ -82,7 +82,7 @@ fn Reader.add_junction(edit self, junction: Junction) {
 
   id = @junctions.size
   if not junction.name.is_empty() {
-    key = unicode.name_key(junction.name)
+    key = names.key(junction.name)
     if @ids_by_name.has(key) {
       fail mistake("\"{junction.name}\" has already been described")
     }
@@ -139,7 +139,7 @@ fn Reader.end_walk(edit self, to: JunctionId) {
 
 fn Reader.start_alternative(edit self, name: Str) {
   @end_path()
-  if @alternatives.has(unicode.name_key(name)) {
+  if @alternatives.has(names.key(name)) {
     fail mistake("there's already an alternative named \"{name}\"")
   }
 
@@ -168,7 +168,7 @@ fn Reader.rejoin_main_path(edit self, name: Str) {
 
   // It may have been surveyed from either end.
   legs = if from <= to { described } else { route.reversed(described) }
-  @alternatives[unicode.name_key(@alternative)] = Alternative {
+  @alternatives[names.key(@alternative)] = Alternative {
     name: @alternative,
     start: min(from, to),
     end: max(from, to),
@@ -177,7 +177,7 @@ fn Reader.rejoin_main_path(edit self, name: Str) {
 }
 
 fn Reader.main_junction(self, name: Str) -> JunctionId {
-  if @ids_by_name.get(unicode.name_key(name)) is some(id) and id <= @main.size { return id }
+  if @ids_by_name.get(names.key(name)) is some(id) and id <= @main.size { return id }
   fail mistake("\"{name}\" isn't on the main path")
 }
 
