@@ -1,6 +1,7 @@
 // Puts directions into words.
-import ./compass { Turn }
+import ./compass { Side, Turn }
 import ./directions { Move, Step }
+import ./forks { Fork }
 import ./itinerary { Itinerary }
 import ./route { Landmark }
 import ./trail { Trail }
@@ -23,10 +24,13 @@ fn card(trail: Trail, steps: [Step]) -> Text {
 
   var rows = List<Row>(), mark = 0
   for index, step in steps {
-    opening = if index == 0 { departure(trail, step[0]) } else { instruction(trail, step[0]) }
     totals = route.totals(step.map(move => move.leg))
-    rows.push(Row { mark, text: opening })
-    if step[0].changes_path { rows.push(Row { mark: none, text: new_path(step[0]) }) }
+    rows.push(Row {
+      mark,
+      text: if index == 0 { departure(trail, step[0]) } else { instruction(trail, step[0]) },
+    })
+
+    for text in remarks(step[0]) { rows.push(Row { mark: none, text }) }
     rows.push(Row { mark: none, text: "Walk {units.summary(totals)}." })
     rows.append(sights(trail, step, mark))
     mark += totals.meters
@@ -63,15 +67,53 @@ fn instruction(trail: Trail, move: Move) -> Text {
     " to stay on {move.leg.way}"
   }
 
-  "At {trail.name_of(move.leg.from)}, {turn_words(turn)}{way}."
+  "At {trail.name_of(move.leg.from)}, {turn_words(turn, move.fork)}{way}."
 }
 
-fn new_path(move: Move) -> Text {
-  if move.leg.alternative.is_empty() { return "This is the main path again." }
-  "This is the alternative \"{move.leg.alternative}\"."
+// The lines that go between a step's instruction and its length.
+fn remarks(move: Move) -> List<Text> {
+  var lines = List<Text>()
+  if move.turn is some(turn) and move.fork is some(fork) and side_to_keep(turn, fork) is none {
+    lines.push(which_way(turn, fork))
+  }
+
+  if move.changes_path {
+    name = move.leg.alternative
+    lines.push(
+      if name.is_empty() {
+        "This is the main path again."
+      } else {
+        "This is the alternative \"{name}\"."
+      }
+    )
+  }
+
+  lines
 }
 
-fn turn_words(turn: Turn) -> Text {
+// "Keep left" is all that needs saying where the way ahead splits in two.
+fn side_to_keep(turn: Turn, fork: Fork) -> Side? {
+  match (turn, fork.to_left, fork.to_right) {
+    (:straight, 0, 1) => :left
+    (:straight, 1, 0) => :right
+    else => none
+  }
+}
+
+fn which_way(turn: Turn, fork: Fork) -> Text {
+  direction = if turn.side() is some(side) { "on your {side.name}" } else { "ahead" }
+  choice = match (fork.to_left, fork.to_right) {
+    (0, _) => "the leftmost"
+    (_, 0) => "the rightmost"
+    (1, 1) => "the middle one"
+    else => "number {fork.to_left + 1} from the left"
+  }
+
+  "Of the {fork.to_left + 1 + fork.to_right} ways {direction}, take {choice}."
+}
+
+fn turn_words(turn: Turn, fork: Fork?) -> Text {
+  if fork is some(found) and side_to_keep(turn, found) is some(side) { return "keep {side.name}" }
   match turn {
     :straight => "go straight on"
     :bear(side) => "bear {side.name}"

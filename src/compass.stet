@@ -10,7 +10,7 @@ pub type Side = left | right
 pub type Turn = straight | bear(Side) | turn(Side) | sharp(Side) | back
 
 // The widest angle that each kind of turn covers.
-const max_straight = 20
+pub const max_straight = 20
 const max_bear = 60
 const max_turn = 120
 
@@ -37,8 +37,8 @@ pub spec fn is_nearly_straight(arriving: Int, leaving: Int) -> Bool {
   (leaving - arriving).abs() <= 20 or (leaving - arriving).abs() >= 340
 }
 
-spec fn side_of(turn: Turn) -> Side? {
-  match turn {
+pub fn Turn.side(self) -> Side? {
+  match self {
     :bear(side) | :turn(side) | :sharp(side) => side
     :straight | :back => none
   }
@@ -50,8 +50,8 @@ pub fn turn_between(arriving: Bearing, leaving: Bearing) -> Turn {
   claim (result == :back) == ((leaving - arriving).abs() == 180)
 
   // Nobody is sent the wrong way: right is clockwise, and left is counterclockwise.
-  claim if side_of(result) == :right { 0 < (leaving - arriving).floor_mod(360) < 180 }
-  claim if side_of(result) == :left { 0 < (arriving - leaving).floor_mod(360) < 180 }
+  claim if result.side() == :right { 0 < (leaving - arriving).floor_mod(360) < 180 }
+  claim if result.side() == :left { 0 < (arriving - leaving).floor_mod(360) < 180 }
 
   angle = angle_between(arriving, leaving)
   side: Side = if angle < 0 { :left } else { :right }

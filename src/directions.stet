@@ -1,11 +1,14 @@
 // Works out what the walker does at each junction, and folds the uneventful stretches together.
 import ./compass { Turn }
+import ./forks { Fork }
 import ./route { Leg }
+import ./trail { Junction }
 
 // A leg, and what it takes to get onto it from the leg before.
 pub data Move {
   leg: Leg,
-  turn: Turn?,                 // This is none at the start of the route.
+  turn: Turn?,  // This is none at the start of the route.
+  fork: Fork? = none,
   changes_way: Bool = false,   // The leg before was on another road or track.
   changes_path: Bool = false,  // An alternative begins or ends here.
 }
@@ -22,11 +25,12 @@ pub spec fn follows(moves: [Move], legs: [Leg]) -> Bool {
     }
 }
 
-pub fn moves_along(legs: [Leg]) -> List<Move> {
+pub fn moves_along(legs: [Leg], junctions: [Junction]) -> List<Move> {
   claim follows(result, legs)
 
   List.filled_by(legs.size, i => {
-    if i == 0 { first_move(legs[i]) } else { move_between(legs[i - 1], legs[i]) }
+    if i == 0 { return first_move(legs[i]) }
+    move_between(legs[i - 1], junctions[legs[i].from], legs[i])
   })
 }
 
@@ -34,24 +38,25 @@ fn first_move(leg: Leg) -> Move {
   Move { leg, turn: none, changes_path: not leg.alternative.is_empty() }
 }
 
-fn move_between(before: Leg, leg: Leg) -> Move {
+fn move_between(before: Leg, junction: Junction, leg: Leg) -> Move {
   Move {
     leg,
     turn: compass.turn_between(before.arriving, leg.leaving),
+    fork: forks.find(junction.ways.keys(), before.arriving, leg.leaving),
     changes_way: leg.way != before.way,
     changes_path: leg.alternative != before.alternative,
   }
 }
 
-fn Move.is_eventful(self) -> Bool { @turn != :straight or @changes_path }
+fn Move.is_eventful(self) -> Bool { @turn != :straight or @fork is not none or @changes_path }
 
 pub fn fold(moves: [Move]) -> List<Step> {
   claim result.flat_map(step => step) == moves
   claim every step in result { step.size > 0 }
 
-  // No turn is folded away.
+  // No turn or fork is folded away.
   claim every step in result {
-    every i in 1..step.size { step[i].turn == :straight }
+    every i in 1..step.size { step[i].turn == :straight and step[i].fork is none }
   }
 
   // All that can be folded is.

@@ -10,7 +10,8 @@ fn legs_with(bearings: [(compass.Bearing, compass.Bearing)]) -> List<Leg> {
 }
 
 fn turns_by_step(legs: [Leg]) -> List<List<Turn?>> {
-  fold(moves_along(legs)).map(step => step.map(move => move.turn))
+  junctions = List.filled(legs.size + 1, Junction { name: "", is_place: false })
+  fold(moves_along(legs, junctions)).map(step => step.map(move => move.turn))
 }
 
 test "junctions are folded together until there's a turn" {

@@ -21,7 +21,7 @@ pub fn plan(trail: Trail, choices: Choices) -> Itinerary {
     via.reverse()
   }
 
-  Itinerary { via, moves: directions.moves_along(legs) }
+  Itinerary { via, moves: directions.moves_along(legs, trail.junctions) }
 }
 
 // Returns each one once, in the trail's order.

@@ -184,6 +184,48 @@ test "alternatives that overlap or don't exist are refused" with scenarios {
   })
 }
 
+// Returns what a walker who comes north into a junction is told there, on one line.
+fn told_at_junction(sides: [Int], leaving: Int) -> Text {
+  write_file(
+    "t",
+    """
+      trail T
+      place A
+      walk 100 m, bearing 0
+      junction
+      {sides.map(side => "side {side}").join("\n")}
+      walk 100 m, bearing {leaving}
+      place B
+      """,
+  )
+  (_, rest) = run_command("cards t").stdout.cut_text("At the junction, ")
+  (rest else "").cut_text("Walk").0.words().list().join(" ")
+}
+
+test "at a fork, the card says which way to take" with scenarios {
+  with_trail("", () => {
+    expect told_at_junction([90, 270], 0) == ""
+    expect told_at_junction([30], 0) == "keep left."
+    expect told_at_junction([355], 5) == "keep right."
+    expect told_at_junction([330, 30], 0)
+      == "go straight on. Of the 3 ways ahead, take the middle one."
+    expect told_at_junction([310, 330, 30], 0)
+      == "go straight on. Of the 4 ways ahead, take number 3 from the left."
+    expect told_at_junction([0, 90], 270) == "turn left."
+    expect told_at_junction([320], 220)
+      == "turn sharp left. Of the 2 ways on your left, take the leftmost."
+    expect told_at_junction([70], 100)
+      == "turn right. Of the 2 ways on your right, take the rightmost."
+  })
+}
+
+test "an alternative that wasn't chosen still makes a fork" with scenarios {
+  with_trail(hill + "alternative X\nfrom Barrio\nwalk 9 m, bearing 50\nto the cross", () => {
+    expect run_command("cards t").stdout.contains("1.000  At Barrio, keep left onto the track.\n")
+    expect run_command("cards t -r").stdout.contains("1.800    Pass through Barrio")
+  })
+}
+
 test "a file that's missing or wrong is reported, and nothing is printed" with scenarios {
   with_trail("trail T\nplace A\nwalk far\n", () => {
     expect_failure("cards t", 1, `t:3: expected whole meters, such as "1200 m", but found "far"`)
