@@ -1,9 +1,9 @@
 // Puts directions into words.
 import ./compass { Side, Turn }
-import ./directions { Move, Step }
+import ./directions { Day, Move, Step }
 import ./forks { Fork }
 import ./itinerary { Itinerary }
-import ./route { Landmark }
+import ./route { Landmark, Leg }
 import ./trail { Trail }
 import ./units
 
@@ -11,24 +11,36 @@ import ./units
 data Row { mark: Int?, text: Text }
 
 pub fn write(trail: Trail, itinerary: Itinerary) -> Text {
+  days = itinerary.days
   var text = "{trail.title}\n"
   if not itinerary.via.is_empty() { text.add("Via {itinerary.via.join("; ")}\n") }
-  text.add("\n{card(trail, directions.fold(itinerary.moves))}")
+  if days.size == 1 { return "{text}\n{card(trail, days[0])}" }
+
+  totals = route.totals(days.flat_map(day => legs_of(day)))
+  text.add("{days.size} days, {units.summary(totals)}\n")
+  for index, day in days {
+    text.add("\nDay {index + 1} of {days.size}: {card(trail, day)}")
+  }
+
   text
 }
 
-fn card(trail: Trail, steps: [Step]) -> Text {
-  legs = steps.flat_map(step => step.map(move => move.leg))
+fn legs_of(day: Day) -> List<Leg> { day.flat_map(step => step.map(move => move.leg)) }
+
+fn card(trail: Trail, steps: Day) -> Text {
+  legs = legs_of(steps)
   start = trail.name_of(legs[0].from)
   end = trail.name_of(legs[legs.size - 1].to)
 
   var rows = List<Row>(), mark = 0
   for index, step in steps {
     totals = route.totals(step.map(move => move.leg))
-    rows.push(Row {
-      mark,
-      text: if index == 0 { departure(trail, step[0]) } else { instruction(trail, step[0]) },
-    })
+    if index == 0 {
+      rows.push(Row { mark, text: departure(trail, step[0]) })
+      if morning_turn(step[0]) is some(text) { rows.push(Row { mark: none, text }) }
+    } else {
+      rows.push(Row { mark, text: instruction(trail, step[0]) })
+    }
 
     for text in remarks(step[0]) { rows.push(Row { mark: none, text }) }
     rows.push(Row { mark: none, text: "Walk {units.summary(totals)}." })
@@ -55,6 +67,13 @@ fn departure(trail: Trail, move: Move) -> Text {
   leg = move.leg
   way = if leg.way.is_empty() { "" } else { " on {leg.way}" }
   "Leave {trail.name_of(leg.from)} heading {compass.point_name(leg.leaving)} ({leg.leaving}°){way}."
+}
+
+// The walker still needs the turn at a junction where they slept.
+fn morning_turn(move: Move) -> Text? {
+  turn = try move.turn
+  if turn == :straight and move.fork is none { return none }
+  "From the way you came in, {turn_words(turn, move.fork)}."
 }
 
 fn instruction(trail: Trail, move: Move) -> Text {

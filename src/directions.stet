@@ -1,7 +1,7 @@
 // Works out what the walker does at each junction, and folds the uneventful stretches together.
 import ./compass { Turn }
 import ./forks { Fork }
-import ./route { Leg }
+import ./route { JunctionId, Leg }
 import ./trail { Junction }
 
 // A leg, and what it takes to get onto it from the leg before.
@@ -9,29 +9,84 @@ pub data Move {
   leg: Leg,
   turn: Turn?,  // This is none at the start of the route.
   fork: Fork? = none,
-  changes_way: Bool = false,   // The leg before was on another road or track.
-  changes_path: Bool = false,  // An alternative begins or ends here.
+  changes_way: Bool = false,    // The leg before was on another road or track.
+  changes_path: Bool = false,   // An alternative begins or ends here.
+  follows_night: Bool = false,  // The walker has slept at this junction.
 }
 
 // One instruction on a card. Its first move is spelled out, and the others are folded into it.
 pub type Step = List<Move>
 
-// Says whether these are the route's legs, each with the turn that its junction calls for.
-pub spec fn follows(moves: [Move], legs: [Leg]) -> Bool {
-  moves.size == legs.size
-    and every i in 0..legs.size { moves[i].leg == legs[i] }
-    and every i in 1..legs.size {
-      moves[i].turn == compass.turn_between(legs[i - 1].arriving, legs[i].leaving)
-    }
+// The steps on one card.
+pub type Day = List<Step>
+
+// Says whether each move after the first has the turn that the bearings at its junction call for.
+spec fn has_true_turns(moves: [Move]) -> Bool {
+  every i in 1..moves.size {
+    moves[i].turn == compass.turn_between(moves[i - 1].leg.arriving, moves[i].leg.leaving)
+  }
 }
 
-pub fn moves_along(legs: [Leg], junctions: [Junction]) -> List<Move> {
+pub spec fn follows(moves: [Move], legs: [Leg]) -> Bool {
+  moves.size == legs.size
+    and has_true_turns(moves)
+    and every i in 0..legs.size { moves[i].leg == legs[i] }
+}
+
+pub spec fn moves_in(days: [Day]) -> [Move] { days.flat_map(day => day.flat_map(step => step)) }
+
+pub fn day_by_day(legs: [Leg], junctions: [Junction], stops: Set<JunctionId>) -> List<Day> {
+  // The cards cover the route once and in order, and no card or step is empty.
+  claim follows(moves_in(result), legs)
+  claim every day in result {
+    day.size > 0 and every step in day { step.size > 0 }
+  }
+
+  // No turn is folded away: by its own bearings, each junction inside a step is straight on.
+  claim every day in result, step in day, i in 1..step.size {
+    compass.is_nearly_straight(step[i - 1].leg.arriving, step[i].leg.leaving)
+  }
+
+  moves = moves_along(legs, junctions, stops)
+  days = split_into_days(moves)
+  folded = days.map(day => fold(day))
+  proof flat_map_same(folded, day => day.flat_map(step => step), days, day => day)
+  folded
+}
+
+fn moves_along(legs: [Leg], junctions: [Junction], stops: Set<JunctionId>) -> List<Move> {
   claim follows(result, legs)
 
-  List.filled_by(legs.size, i => {
-    if i == 0 { return first_move(legs[i]) }
-    move_between(legs[i - 1], junctions[legs[i].from], legs[i])
-  })
+  // A side trip brings the walker to a junction twice, and they sleep there on the first visit.
+  claim every j in 0..legs.size {
+    result[j].follows_night
+      == (stops.has(legs[j].from) and every i in 0..j { legs[i].from != legs[j].from })
+  }
+
+  var moves = List<Move>(), visited = Set<JunctionId>()
+  for i, leg in legs {
+    invariant follows(moves, legs[..i])
+    invariant every id: JunctionId {
+      visited.has(id) == any k in 0..i { legs[k].from == id }
+    }
+
+    invariant every j in 0..i {
+      moves[j].follows_night
+        == (stops.has(legs[j].from) and every k in 0..j { legs[k].from != legs[j].from })
+    }
+
+    var move = if i == 0 {
+      first_move(leg)
+    } else {
+      move_between(legs[i - 1], junctions[leg.from], leg)
+    }
+
+    move.follows_night = stops.has(leg.from) and not visited.has(leg.from)
+    visited.add(leg.from)
+    moves.push(move)
+  }
+
+  moves
 }
 
 fn first_move(leg: Leg) -> Move {
@@ -48,15 +103,35 @@ fn move_between(before: Leg, junction: Junction, leg: Leg) -> Move {
   }
 }
 
+fn split_into_days(moves: [Move]) -> List<List<Move>> {
+  claim result.flat_map(day => day) == moves
+  claim if has_true_turns(moves) {
+    every day in result { has_true_turns(day) }
+  }
+
+  // A card ends at each night's stop, and nowhere else.
+  claim every day in result {
+    day.size > 0 and every i in 1..day.size { not day[i].follows_night }
+  }
+
+  claim every i in 1..result.size { result[i][0].follows_night }
+
+  split_before(moves, move => move.follows_night)
+}
+
 fn Move.is_eventful(self) -> Bool { @turn != :straight or @fork is not none or @changes_path }
 
-pub fn fold(moves: [Move]) -> List<Step> {
+fn fold(moves: [Move]) -> List<Step> {
   claim result.flat_map(step => step) == moves
   claim every step in result { step.size > 0 }
 
   // No turn or fork is folded away.
   claim every step in result {
     every i in 1..step.size { step[i].turn == :straight and step[i].fork is none }
+  }
+
+  claim if has_true_turns(moves) {
+    every step in result { has_true_turns(step) }
   }
 
   // All that can be folded is.
@@ -73,6 +148,9 @@ fn split_before(moves: [Move], begins_run: fn(Move) -> Bool) -> List<List<Move>>
   }
 
   claim every i in 1..result.size { begins_run(result[i][0]) }
+  claim if has_true_turns(moves) {
+    every run in result { has_true_turns(run) }
+  }
 
   var runs = List<List<Move>>(), run = List<Move>()
   for move in moves {

@@ -12,12 +12,16 @@ type Command =
   | cards(file: cli.File, CardOptions)  // print the cards for a walk
 
 data CardOptions {
-  via: List<Text>,  // take this alternative (may be repeated)
-  reverse: Bool,    // walk from the trail's end to its start
+  via: List<Text>,   // take this alternative (may be repeated)
+  stop: List<Text>,  // spend a night at this place (may be repeated)
+  reverse: Bool,     // walk from the trail's end to its start
 }
 
 Command is cli.Cli
-CardOptions is cli.Cli { via as "--via ALTERNATIVE", reverse as "-r --reverse" }
+
+CardOptions is cli.Cli {
+  via as "--via ALTERNATIVE", stop as "--stop PLACE", reverse as "-r --reverse"
+}
 
 data Failure { exit_code: u8, message: Text }
 
@@ -36,7 +40,7 @@ fn load(file: cli.File) -> Trail {
 }
 
 fn write_cards(trail: Trail, options: CardOptions) -> Text {
-  choices = Choices { via: options.via, is_reversed: options.reverse }
+  choices = Choices { via: options.via, stops: options.stop, is_reversed: options.reverse }
   planned = itinerary.plan(trail, choices) catch e {
     fail Failure { exit_code: refused, message: e.message }
   }

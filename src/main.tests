@@ -226,6 +226,81 @@ test "an alternative that wasn't chosen still makes a fork" with scenarios {
   })
 }
 
+test "each stop ends a card, and the turn there opens the next" with scenarios {
+  with_trail(hill, () => {
+    expect_output(
+      "cards t -r --stop barrio --stop 'The Cross'",
+      """
+        Over the hill
+        3 days, 2.8 km, up 120 m, down 55 m
+
+        Day 1 of 3: Castro to the cross
+        1.55 km, up 120 m, down 5 m
+
+             km
+          0.000  Leave Castro heading southwest (220°).
+                 Walk 50 m.
+          0.050  At the junction, bear right onto the track.
+                 Walk 1.5 km, up 120 m, down 5 m.
+          1.550  Arrive at the cross.
+
+        Day 2 of 3: the cross to Barrio
+        250 m
+
+             km
+          0.000  Leave the cross heading south (170°) on the track.
+                 From the way you came in, turn left.
+                 Walk 250 m.
+          0.200    Pass a gate.
+          0.250  Arrive at Barrio.
+
+        Day 3 of 3: Barrio to Aldea
+        1 km, down 50 m
+
+             km
+          0.000  Leave Barrio heading south (200°) on the lane.
+                 Walk 1 km, down 50 m.
+          0.900    Pass a well on your right.
+          1.000  Arrive at Aldea.
+        """,
+    )
+  })
+}
+
+fn day_titles(arguments: Str) -> List<Text> {
+  run_command(arguments).stdout
+    .lines()
+    .filter_map(line => line.strip_prefix("Day "))
+    .map(title => "{title}")
+}
+
+test "no card is empty, and a side trip from a stop is walked the next morning" with scenarios {
+  with_trail(valley, () => {
+    expect day_titles("cards t --stop Dehesa --stop Castro --stop Aldea --stop Castro")
+      == ["1 of 2: Aldea to Castro", "2 of 2: Castro to Dehesa"]
+    expect day_titles("cards t --via Chapel --stop Barrio")
+      == ["1 of 2: Aldea to Barrio", "2 of 2: Barrio to Dehesa"]
+    expect run_command("cards t --via Chapel --stop Barrio").stdout
+      .contains("Aldea to Barrio\n1 km\n")
+  })
+}
+
+test "a stop has to be on the chosen route" with scenarios {
+  with_trail(valley, () => {
+    expect_failure("cards t --stop Lugo", 1, `no place is named "Lugo"`)
+    expect_failure(
+      "cards t --stop alto",
+      1,
+      `"Alto" isn't on your route: it's on the alternative "Ridge"`,
+    )
+    expect_failure(
+      "cards t --via Ridge --stop Barrio",
+      1,
+      `"Barrio" isn't on your route: an alternative that you chose bypasses it`,
+    )
+  })
+}
+
 test "a file that's missing or wrong is reported, and nothing is printed" with scenarios {
   with_trail("trail T\nplace A\nwalk far\n", () => {
     expect_failure("cards t", 1, `t:3: expected whole meters, such as "1200 m", but found "far"`)
