@@ -4,12 +4,14 @@ import io
 import system
 import ./cards
 import ./itinerary { Choices }
+import ./overview
 import ./reader
 import ./trail { Trail }
 
 // Turns one description of a trail into walking directions, in either direction.
 type Command =
   | cards(file: cli.File, CardOptions)  // print the cards for a walk
+  | list(file: cli.File)                // list the trail's places and alternatives
 
 data CardOptions {
   via: List<Text>,   // take this alternative (may be repeated)
@@ -51,6 +53,7 @@ fn write_cards(trail: Trail, options: CardOptions) -> Text {
 fn run(command: Command) {
   output = match command {
     :cards(file, options) => write_cards(load(file), options)
+    :list(file) => overview.write(load(file))
   }
 
   io.with_stdout(add => add(output)) catch e {

@@ -301,6 +301,41 @@ test "a stop has to be on the chosen route" with scenarios {
   })
 }
 
+test "list shows what there is to choose from" with scenarios {
+  with_trail(valley, () => {
+    expect_output(
+      "list t",
+      """
+        Along the valley
+
+        Main path: 3 km
+          0.000  Aldea
+          1.000  Barrio
+          2.000  Castro
+          3.000  Dehesa
+
+        Alternative "Ridge": 2.5 km, up 300 m, down 300 m
+          Replaces the 2 km from Aldea to Castro
+          Passes Alto
+          Can't be chosen with Chapel; Río
+
+        Alternative "Chapel": 300 m
+          A side trip from Barrio
+          Passes the chapel
+          Can't be chosen with Ridge
+
+        Alternative "Río": 2.1 km
+          Replaces the 2 km from Barrio to Dehesa
+          Can't be chosen with Ridge; Meadow
+
+        Alternative "Meadow": 1.2 km
+          Replaces the 1 km from Castro to Dehesa
+          Can't be chosen with Río
+        """,
+    )
+  })
+}
+
 test "a file that's missing or wrong is reported, and nothing is printed" with scenarios {
   with_trail("trail T\nplace A\nwalk far\n", () => {
     expect_failure("cards t", 1, `t:3: expected whole meters, such as "1200 m", but found "far"`)
