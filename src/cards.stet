@@ -80,6 +80,8 @@ fn instruction(trail: Trail, move: Move) -> Text {
   turn = move.turn else panic("only a route's first move has no turn")
   way = if move.leg.way.is_empty() {
     ""
+  } else if turn == :back {
+    " along {move.leg.way}"
   } else if move.changes_way {
     " onto {move.leg.way}"
   } else {
@@ -134,7 +136,7 @@ fn which_way(turn: Turn, fork: Fork) -> Text {
 fn turn_words(turn: Turn, fork: Fork?) -> Text {
   if fork is some(found) and side_to_keep(turn, found) is some(side) { return "keep {side.name}" }
   match turn {
-    :straight => "go straight on"
+    :straight => "continue straight"
     :bear(side) => "bear {side.name}"
     :turn(side) => "turn {side.name}"
     :sharp(side) => "turn sharp {side.name}"

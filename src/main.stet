@@ -14,8 +14,8 @@ type Command =
   | list(file: cli.File)                // list the trail's places and alternatives
 
 data CardOptions {
-  via: List<Text>,   // take this alternative (may be repeated)
-  stop: List<Text>,  // spend a night at this place (may be repeated)
+  via: List<Text>,   // take this alternative
+  stop: List<Text>,  // spend a night at this place
   reverse: Bool,     // walk from the trail's end to its start
 }
 

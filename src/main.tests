@@ -49,9 +49,9 @@ const valley = """
 
   alternative Chapel
   from Barrio
-    walk 150 m, bearing 0
+    walk 150 m, bearing 0, on the steps
   place the chapel
-    walk 150 m, bearing 180
+    walk 150 m, bearing 180, on the steps
   to Barrio
   """
 
@@ -130,7 +130,7 @@ test "where two alternatives meet, the turn is from one to the other" with scena
                  This is the alternative "Ridge".
                  Walk 2.5 km, up 300 m, down 300 m.
           0.800    Pass through Alto.
-          2.500  At Castro, go straight on.
+          2.500  At Castro, continue straight.
                  This is the alternative "Meadow".
                  Walk 1.2 km.
           3.700  Arrive at Dehesa.
@@ -154,10 +154,10 @@ test "a side trip on the walk home" with scenarios {
           0.000  Leave Dehesa heading west (270°).
                  Walk 2 km.
           1.000    Pass through Castro.
-          2.000  At Barrio, turn right.
+          2.000  At Barrio, turn right onto the steps.
                  This is the alternative "Chapel".
                  Walk 150 m.
-          2.150  At the chapel, turn back.
+          2.150  At the chapel, turn back along the steps.
                  Walk 150 m.
           2.300  At Barrio, turn right.
                  This is the main path again.
@@ -208,9 +208,9 @@ test "at a fork, the card says which way to take" with scenarios {
     expect told_at_junction([30], 0) == "keep left."
     expect told_at_junction([355], 5) == "keep right."
     expect told_at_junction([330, 30], 0)
-      == "go straight on. Of the 3 ways ahead, take the middle one."
+      == "continue straight. Of the 3 ways ahead, take the middle one."
     expect told_at_junction([310, 330, 30], 0)
-      == "go straight on. Of the 4 ways ahead, take number 3 from the left."
+      == "continue straight. Of the 4 ways ahead, take number 3 from the left."
     expect told_at_junction([0, 90], 270) == "turn left."
     expect told_at_junction([320], 220)
       == "turn sharp left. Of the 2 ways on your left, take the leftmost."

@@ -168,6 +168,8 @@ fn Reader.rejoin_main_path(edit self, name: Str) {
 
   // It may have been surveyed from either end.
   legs = if from <= to { described } else { route.reversed(described) }
+
+  // allow(slow-guard): each alternative's legs are only checked once, here.
   @alternatives[names.key(@alternative)] = Alternative {
     name: @alternative,
     start: min(from, to),
