@@ -7,11 +7,13 @@ import ./itinerary { Choices }
 import ./overview
 import ./reader
 import ./trail { Trail }
+import ./wording
 
 // Turns one description of a trail into walking directions, in either direction.
 type Command =
   | cards(file: cli.File, CardOptions)  // print the cards for a walk
   | list(file: cli.File)                // list the trail's places and alternatives
+  | check(file: cli.File)               // look for mistakes, and for words that only hold one way
 
 data CardOptions {
   via: List<Text>,   // take this alternative
@@ -31,14 +33,24 @@ const refused: u8 = 1
 const unreadable: u8 = 2
 const output_lost: u8 = 3
 
-fn load(file: cli.File) -> Trail {
-  text = io.read_text(file.path()) catch e {
-    fail Failure { exit_code: unreadable, message: "{e}" }
-  }
+fn read(file: cli.File) -> Text {
+  io.read_text(file.path()) catch e { fail Failure { exit_code: unreadable, message: "{e}" } }
+}
 
+fn parse(file: cli.File, text: Str) -> Trail {
   reader.read(text) catch e {
     fail Failure { exit_code: refused, message: "{file.text()}:{e.line_number}: {e.message}" }
   }
+}
+
+fn load(file: cli.File) -> Trail { parse(file, read(file)) }
+
+fn check_file(file: cli.File) -> Text {
+  text = read(file)
+  _ = parse(file, text)
+  warnings = wording.warnings(text) catch _ { panic("every line has already been parsed") }
+  lines = warnings.map(each => "line {each.line_number}: warning: {each.message}\n")
+  "{lines.join("")}The trail can be walked both ways, with {warnings.size.with_noun("warning", "warnings")}.\n"
 }
 
 fn write_cards(trail: Trail, options: CardOptions) -> Text {
@@ -54,6 +66,7 @@ fn run(command: Command) {
   output = match command {
     :cards(file, options) => write_cards(load(file), options)
     :list(file) => overview.write(load(file))
+    :check(file) => check_file(file)
   }
 
   io.with_stdout(add => add(output)) catch e {

@@ -336,6 +336,25 @@ test "list shows what there is to choose from" with scenarios {
   })
 }
 
+test "check warns of names that only hold in one direction" with scenarios {
+  with_trail(hill, () => {
+    expect_output("check t", "The trail can be walked both ways, with 0 warnings.")
+    write_file(
+      "t",
+      hill.replace("a well", "an upright stone").replace("a gate", "the Left-hand gate"),
+    )
+    expect_output(
+      "check t",
+      """
+        line 10: warning: "Left" in "the Left-hand gate" won't change on the walk home
+        The trail can be walked both ways, with 1 warning.
+        """,
+    )
+    write_file("t", hill + "side")
+    expect_failure("check t", 1, `t:16: expected a bearing from 0 to 360, but found ""`)
+  })
+}
+
 test "a file that's missing or wrong is reported, and nothing is printed" with scenarios {
   with_trail("trail T\nplace A\nwalk far\n", () => {
     expect_failure("cards t", 1, `t:3: expected whole meters, such as "1200 m", but found "far"`)
