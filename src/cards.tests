@@ -202,3 +202,30 @@ test "the cards agree with a plain model, out and home" (
       == model_facts(if is_reversed { backward(out) } else { out }, stops)
   }
 }
+
+const sample: [u8] = embed "../examples/navarra.trail"
+
+type Damage = drop_line(u8) | repeat_line(u8, u8) | change_byte(u8, u8, Ascii)
+
+test "a damaged file is either refused or can be walked" (
+  damages: List<Damage>,
+  is_reversed: Bool,
+) {
+  var lines = sample.split('\n').map(line => copy line)
+  for damage in damages.first_items(3) {
+    match damage {
+      :drop_line(at) => _ = lines.remove(Int(at) % lines.size)
+      :repeat_line(from, to) => lines.insert(Int(to) % lines.size, lines[Int(from) % lines.size])
+      :change_byte(at, column, byte) => {
+        edit line = lines[Int(at) % lines.size]
+        if line.is_empty() { line.push(byte) } else { line[Int(column) % line.size] = byte }
+      }
+    }
+  }
+
+  described = reader.read(lines.join("\n").utf8_lossy()) catch _ { return }
+  for alternative in described.alternatives {
+    planned = itinerary.plan(described, Choices { via: [alternative.name], is_reversed })
+    expect write(described, planned).contains("Arrive at")
+  }
+}
