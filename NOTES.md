@@ -15,3 +15,20 @@
 4. I can't choose two alternatives that replace the same ground, and any others go together.
 5. My route has no gaps: it runs from one end of the trail to the other, by the alternatives I chose.
 6. My cards cover the whole route, once and in order, and each day ends where I chose to sleep.
+
+## Other rules
+- A change of heading is "bear" from 21° to 60°, "turn" up to 120°, "turn sharp" up to 179°, and
+  "turn back" at 180°.
+- Going straight on, any other way within 60° of straight ahead makes a fork. On a turn, any other
+  way on the same side does. A fork one way may be only a merge the other way, and is then folded.
+- Ways that leave a junction on the same bearing count as one. So an alternative that leaves or
+  rejoins on the main path's own bearing is refused: it should end where the two really part.
+- A side trip can't be chosen with an alternative that bypasses its junction. Side trips from one
+  junction are walked in the file's order, and in the opposite order on the way home.
+- A stop is any named junction on the chosen route. The walker sleeps there on the first visit, so a
+  side trip from it is walked the next morning, in either direction. Otherwise a stop at either end
+  of the route adds no card, and naming a stop or an alternative twice changes nothing.
+- No two junctions share a name, and no two alternatives do, ignoring case and spacing. On the command
+  line accents can be left out too, unless they're what tells two names apart.
+- Names are printed as written, in both directions. Distances are never rounded.
+- Only a file's first mistake is reported. Warnings don't change the exit code.
