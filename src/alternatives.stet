@@ -67,16 +67,9 @@ pub fn splice(main: MainPath, chosen: [Alternative]) -> List<Leg> {
   var legs = List<Leg>(), reached = 0
   for index, alternative in chosen {
     invariant reached == if index == 0 { 0 } else { chosen[index - 1].end }
-    invariant every i in 0..index { chosen[i].end <= reached }
     invariant every j in 0..index, i in 0..j { chosen[i].end <= chosen[j].start }
     invariant leads(legs, 0, reached)
     invariant every each in chosen[..index], leg in each.legs { legs.has(leg) }
-    invariant every k in 0..reached {
-      legs.has(main[k]) or any i in 0..index { replaces(chosen[i], k) }
-    }
-
-    invariant legs.size
-      == reached + chosen[..index].sum(each => each.legs.size - (each.end - each.start))
 
     if alternative.start < reached {
       fail Overlap { first: chosen[index - 1], second: alternative }

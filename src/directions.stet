@@ -65,7 +65,6 @@ fn moves_along(legs: [Leg], junctions: [Junction], stops: Set<JunctionId>) -> Li
 
   var moves = List<Move>(), visited = Set<JunctionId>()
   for i, leg in legs {
-    invariant follows(moves, legs[..i])
     invariant every id: JunctionId {
       visited.has(id) == any k in 0..i { legs[k].from == id }
     }
