@@ -33,7 +33,59 @@ pub spec fn follows(moves: [Move], legs: [Leg]) -> Bool {
     and every i in 0..legs.size { moves[i].leg == legs[i] }
 }
 
-pub spec fn moves_in(days: [Day]) -> [Move] { days.flat_map(day => day.flat_map(step => step)) }
+pub spec fn moves_of(day: [Step]) -> [Move] { day.flat_map(step => step) }
+pub spec fn moves_in(days: [Day]) -> [Move] { days.flat_map(day => moves_of(day)) }
+
+// A side trip brings the walker to a junction twice, and they sleep there on the first visit.
+spec fn has_true_nights(moves: [Move], stops: Set<JunctionId>) -> Bool {
+  every j in 0..moves.size {
+    moves[j].follows_night
+      == (stops.has(moves[j].leg.from)
+        and every i in 0..j { moves[i].leg.from != moves[j].leg.from })
+  }
+}
+
+// Says whether a new day begins on first reaching each stop, and nowhere else.
+pub spec fn breaks_at(days: [Day], stops: Set<JunctionId>) -> Bool {
+  has_true_nights(moves_in(days), stops) and every d, day in days {
+    spec moves = moves_of(day)
+    moves.size > 0
+      and (d == 0 or moves[0].follows_night)
+      and every i in 1..moves.size { not moves[i].follows_night }
+  }
+}
+
+pub proof fn the_walker_sleeps_where_they_chose(days: [Day], stops: Set<JunctionId>) {
+  require breaks_at(days, stops)
+
+  // Nobody is marched past their bed: each stop that the route leaves from begins a card.
+  claim every move in moves_in(days) {
+    if stops.has(move.leg.from) {
+      any day in days { moves_of(day)[0].leg.from == move.leg.from }
+    }
+  }
+
+  // Nobody is left for the night at a place that they didn't choose.
+  claim every d in 1..days.size { stops.has(moves_of(days[d])[0].leg.from) }
+
+  spec moves = moves_in(days)
+  prove every day in days { moves.has(moves_of(day)[0]) }
+  prove every move in moves {
+    if move.follows_night {
+      any day in days { moves_of(day)[0] == move }
+    }
+  }
+
+  prove every j in 0..moves.size {
+    if stops.has(moves[j].leg.from) {
+      any day in days { moves_of(day)[0].leg.from == moves[j].leg.from }
+    }
+  } by {
+    if moves.find_where(move => move.leg.from == moves[j].leg.from) is some(first) {
+      prove moves[first].follows_night
+    }
+  }
+}
 
 pub fn day_by_day(legs: [Leg], junctions: [Junction], stops: Set<JunctionId>) -> List<Day> {
   // The cards cover the route once and in order, and no card or step is empty.
@@ -41,6 +93,8 @@ pub fn day_by_day(legs: [Leg], junctions: [Junction], stops: Set<JunctionId>) ->
   claim every day in result {
     day.size > 0 and every step in day { step.size > 0 }
   }
+
+  claim breaks_at(result, stops)
 
   // No turn is folded away: by its own bearings, each junction inside a step is straight on.
   claim every day in result, step in day, i in 1..step.size {
@@ -50,18 +104,13 @@ pub fn day_by_day(legs: [Leg], junctions: [Junction], stops: Set<JunctionId>) ->
   moves = moves_along(legs, junctions, stops)
   days = split_into_days(moves)
   folded = days.map(day => fold(day))
-  proof flat_map_same(folded, day => day.flat_map(step => step), days, day => day)
+  proof flat_map_same(folded, day => moves_of(day), days, day => day)
   folded
 }
 
 fn moves_along(legs: [Leg], junctions: [Junction], stops: Set<JunctionId>) -> List<Move> {
   claim follows(result, legs)
-
-  // A side trip brings the walker to a junction twice, and they sleep there on the first visit.
-  claim every j in 0..legs.size {
-    result[j].follows_night
-      == (stops.has(legs[j].from) and every i in 0..j { legs[i].from != legs[j].from })
-  }
+  claim has_true_nights(result, stops)
 
   var moves = List<Move>(), visited = Set<JunctionId>()
   for i, leg in legs {
