@@ -20,16 +20,29 @@ pub type Step = List<Move>
 // The steps on one card.
 pub type Day = List<Step>
 
-// Says whether each move after the first has the turn that the bearings at its junction call for.
-spec fn has_true_turns(moves: [Move]) -> Bool {
-  every i in 1..moves.size {
-    moves[i].turn == compass.turn_between(moves[i - 1].leg.arriving, moves[i].leg.leaving)
-  }
+// Says whether the move has the turn and the fork that its junction calls for, for a walker who
+// comes in by `before`.
+spec fn is_true_move(move: Move, before: Leg, junctions: [Junction]) -> Bool {
+  leg = move.leg
+  junction = junctions.get(leg.from) else return false
+  move.turn == compass.turn_between(before.arriving, leg.leaving)
+    and forks.is_true_fork(move.fork, junction.ways.keys(), before.arriving, leg.leaving)
+    and move.changes_way == (leg.way != before.way)
+    and move.changes_path == (leg.alternative != before.alternative)
 }
 
-pub spec fn follows(moves: [Move], legs: [Leg]) -> Bool {
+spec fn is_true_start(move: Move) -> Bool {
+  move.turn is none and move.fork is none and move.changes_path == (move.leg.alternative != "")
+}
+
+spec fn are_true_moves(moves: [Move], junctions: [Junction]) -> Bool {
+  every i in 1..moves.size { is_true_move(moves[i], moves[i - 1].leg, junctions) }
+}
+
+pub spec fn follows(moves: [Move], legs: [Leg], junctions: [Junction]) -> Bool {
   moves.size == legs.size
-    and has_true_turns(moves)
+    and (moves.size == 0 or is_true_start(moves[0]))
+    and are_true_moves(moves, junctions)
     and every i in 0..legs.size { moves[i].leg == legs[i] }
 }
 
@@ -87,29 +100,62 @@ pub proof fn the_walker_sleeps_where_they_chose(days: [Day], stops: Set<Junction
   }
 }
 
+spec fn is_uneventful(move: Move) -> Bool {
+  move.turn == :straight and move.fork is none and not move.changes_path
+}
+
+// Says whether the steps fold away every uneventful junction of their day, and no other.
+pub spec fn is_well_folded(steps: [Step]) -> Bool {
+  every k, step in steps {
+    step.size > 0
+      and (k == 0 or not is_uneventful(step[0]))
+      and every i in 1..step.size { is_uneventful(step[i]) }
+  }
+}
+
 pub fn day_by_day(legs: [Leg], junctions: [Junction], stops: Set<JunctionId>) -> List<Day> {
   // The cards cover the route once and in order, and no card or step is empty.
-  claim follows(moves_in(result), legs)
+  claim follows(moves_in(result), legs, junctions)
   claim every day in result {
     day.size > 0 and every step in day { step.size > 0 }
   }
 
   claim breaks_at(result, stops)
+  claim every day in result { is_well_folded(day) }
 
   // No turn is folded away: by its own bearings, each junction inside a step is straight on.
   claim every day in result, step in day, i in 1..step.size {
     compass.is_nearly_straight(step[i - 1].leg.arriving, step[i].leg.leaving)
   }
 
+  // No fork is folded away: at each junction inside a step, no other way is within 60° of ahead.
+  claim every day in result, step in day, i in 1..step.size {
+    spec leg = step[i].leg
+    forks.is_only_way_ahead(junctions[leg.from].ways.keys(), step[i - 1].leg.arriving, leg.leaving)
+  }
+
   moves = moves_along(legs, junctions, stops)
   days = split_into_days(moves)
   folded = days.map(day => fold(day))
   proof flat_map_same(folded, day => moves_of(day), days, day => day)
+  prove every day in folded, step in day, i in 1..step.size {
+    spec leg = step[i].leg
+    forks.is_only_way_ahead(junctions[leg.from].ways.keys(), step[i - 1].leg.arriving, leg.leaving)
+  } by {
+    spec leg = step[i].leg
+    prove is_true_move(step[i], step[i - 1].leg, junctions)
+    forks.no_fork_leaves_one_way_ahead(
+      junctions[leg.from].ways.keys(),
+      step[i - 1].leg.arriving,
+      leg.leaving,
+    )
+  }
+
   folded
 }
 
 fn moves_along(legs: [Leg], junctions: [Junction], stops: Set<JunctionId>) -> List<Move> {
-  claim follows(result, legs)
+  claim follows(result, legs, junctions)
   claim has_true_nights(result, stops)
 
   var moves = List<Move>(), visited = Set<JunctionId>()
@@ -153,8 +199,10 @@ fn move_between(before: Leg, junction: Junction, leg: Leg) -> Move {
 
 fn split_into_days(moves: [Move]) -> List<List<Move>> {
   claim result.flat_map(day => day) == moves
-  claim if has_true_turns(moves) {
-    every day in result { has_true_turns(day) }
+  claim every junctions: List<Junction> {
+    if are_true_moves(moves, junctions) {
+      every day in result { are_true_moves(day, junctions) }
+    }
   }
 
   // A card ends at each night's stop, and nowhere else.
@@ -171,19 +219,12 @@ fn Move.is_eventful(self) -> Bool { @turn != :straight or @fork is not none or @
 
 fn fold(moves: [Move]) -> List<Step> {
   claim result.flat_map(step => step) == moves
-  claim every step in result { step.size > 0 }
-
-  // No turn or fork is folded away.
-  claim every step in result {
-    every i in 1..step.size { step[i].turn == :straight and step[i].fork is none }
+  claim is_well_folded(result)
+  claim every junctions: List<Junction> {
+    if are_true_moves(moves, junctions) {
+      every step in result { are_true_moves(step, junctions) }
+    }
   }
-
-  claim if has_true_turns(moves) {
-    every step in result { has_true_turns(step) }
-  }
-
-  // All that can be folded is.
-  claim every i in 1..result.size { result[i][0].is_eventful() }
 
   split_before(moves, move => move.is_eventful())
 }
@@ -196,8 +237,10 @@ fn split_before(moves: [Move], begins_run: fn(Move) -> Bool) -> List<List<Move>>
   }
 
   claim every i in 1..result.size { begins_run(result[i][0]) }
-  claim if has_true_turns(moves) {
-    every run in result { has_true_turns(run) }
+  claim every junctions: List<Junction> {
+    if are_true_moves(moves, junctions) {
+      every run in result { are_true_moves(run, junctions) }
+    }
   }
 
   var runs = List<List<Move>>(), run = List<Move>()

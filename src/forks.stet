@@ -16,13 +16,57 @@ fn is_candidate(turn: Turn, angle: Angle) -> Bool {
   }
 }
 
+// The degrees clockwise from the walker's heading to a bearing, from -179 to 180.
+spec fn offset(arriving: Int, bearing: Int) -> Int {
+  180 - (arriving + 180 - bearing).floor_mod(360)
+}
+
+// Going straight on, a walker could take any way within 60° of ahead for theirs. On a turn, they
+// could take any way that turns to the same side.
+spec fn could_mistake(way: Int, arriving: Int, leaving: Int) -> Bool {
+  (other, taken) = (offset(arriving, way), offset(arriving, leaving))
+  (taken.abs() <= 20 and other.abs() <= 60)
+    or (taken < -20 and other < -20)
+    or (20 < taken < 180 and 20 < other < 180)
+}
+
+// Says whether `fork` counts the ways that could be mistaken for the walker's, and is none just if
+// there are none.
+pub spec fn is_true_fork(fork: Fork?, ways: [Bearing], arriving: Int, leaving: Int) -> Bool {
+  taken = offset(arriving, leaving)
+  to_left =
+    ways.count(way => could_mistake(way, arriving, leaving) and offset(arriving, way) < taken)
+  to_right =
+    ways.count(way => could_mistake(way, arriving, leaving) and offset(arriving, way) > taken)
+  found = fork else return to_left + to_right == 0
+  to_left + to_right > 0 and found.to_left == to_left and found.to_right == to_right
+}
+
+pub spec fn is_only_way_ahead(ways: [Bearing], arriving: Int, leaving: Int) -> Bool {
+  every way in ways { way == leaving or 60 < (way - arriving).abs() < 300 }
+}
+
+pub proof fn no_fork_leaves_one_way_ahead(ways: [Bearing], arriving: Bearing, leaving: Bearing) {
+  claim if compass.is_nearly_straight(arriving, leaving) {
+    is_true_fork(none, ways, arriving, leaving) == is_only_way_ahead(ways, arriving, leaving)
+  }
+}
+
 // `ways` has the bearing of each way out of the junction. Returns none if the turn says enough.
 pub fn find(ways: [Bearing], arriving: Bearing, leaving: Bearing) -> Fork? {
+  claim is_true_fork(result, ways, arriving, leaving)
+
   // Nobody is left to guess between two ways that the same words describe.
   claim if result is none {
     every way in ways {
       way == leaving or turn_between(arriving, way) != turn_between(arriving, leaving)
     }
+  }
+
+  prove every way: Bearing { angle_between(arriving, way) == offset(arriving, way) }
+  prove every way: Bearing {
+    is_candidate(turn_between(arriving, leaving), offset(arriving, way))
+      == could_mistake(way, arriving, leaving)
   }
 
   turn = turn_between(arriving, leaving)
@@ -31,4 +75,17 @@ pub fn find(ways: [Bearing], arriving: Bearing, leaving: Bearing) -> Fork? {
   to_left = angles.count(angle => is_candidate(turn, angle) and angle < taken)
   to_right = angles.count(angle => is_candidate(turn, angle) and angle > taken)
   if to_left + to_right == 0 { none } else { Fork { to_left, to_right } }
+}
+
+// A turn and a fork between them pick out one way, however many the junction has.
+pub proof fn no_two_ways_get_the_same_direction(
+  ways: [Bearing],
+  arriving: Bearing,
+  a: Bearing,
+  b: Bearing,
+) {
+  require ways.has(a), ways.has(b), a != b
+
+  claim turn_between(arriving, a) != turn_between(arriving, b)
+    or find(ways, arriving, a) != find(ways, arriving, b)
 }
