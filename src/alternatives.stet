@@ -33,11 +33,20 @@ pub fn overlap(a: Alternative, b: Alternative) -> Bool {
 // A side trip comes before an alternative that leaves from the same junction.
 pub fn Alternative.rank(self) -> (Int, Int) { (@start, @end) }
 
+// The main path as far as the junction `end`, with each alternative in place of its stretch.
+pub spec fn spliced(main: [Leg], chosen: [Alternative], end: Int) -> [Leg] {
+  last = chosen.last() else return main.slice(0, end) else []
+  spliced(main, chosen[..chosen.size - 1], last.start)
+    + last.legs
+    + (main.slice(last.end, end) else [])
+}
+
 pub fn splice(main: MainPath, chosen: [Alternative]) -> List<Leg> {
   require every each in chosen { each.end <= main.size }
   require every i in 1..chosen.size { chosen[i - 1].rank() <= chosen[i].rank() }
 
   claim succeeds == every j in 0..chosen.size, i in 0..j { not overlap(chosen[i], chosen[j]) }
+  claim if succeeds { result == spliced(main, chosen, main.size) }
 
   // No ground is replaced twice.
   claim if succeeds {
@@ -69,6 +78,10 @@ pub fn splice(main: MainPath, chosen: [Alternative]) -> List<Leg> {
     invariant reached == if index == 0 { 0 } else { chosen[index - 1].end }
     invariant every j in 0..index, i in 0..j { chosen[i].end <= chosen[j].start }
     invariant leads(legs, 0, reached)
+    invariant every end in reached..=main.size {
+      legs + main[reached..end] == spliced(main, chosen[..index], end)
+    }
+
     invariant every each in chosen[..index], leg in each.legs { legs.has(leg) }
 
     if alternative.start < reached {
