@@ -42,8 +42,8 @@ pub spec fn spliced(main: [Leg], chosen: [Alternative], end: Int) -> [Leg] {
 }
 
 pub fn splice(main: MainPath, chosen: [Alternative]) -> List<Leg> {
-  require every each in chosen { each.end <= main.size }
-  require every i in 1..chosen.size { chosen[i - 1].rank() <= chosen[i].rank() }
+  proved require every each in chosen { each.end <= main.size }
+  proved require every i in 1..chosen.size { chosen[i - 1].rank() <= chosen[i].rank() }
 
   claim succeeds == every j in 0..chosen.size, i in 0..j { not overlap(chosen[i], chosen[j]) }
   claim if succeeds { result == spliced(main, chosen, main.size) }

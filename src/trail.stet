@@ -13,8 +13,10 @@ pub data Trail {
   title: Text,
   junctions: List<Junction>,
   main: MainPath,
-  alternatives: List<Alternative>,  // In order of their rank.
+  alternatives: List<Alternative>,
 }
+  where every each in alternatives { each.end <= main.size },
+    every i in 1..alternatives.size { alternatives[i - 1].rank() <= alternatives[i].rank() }
 
 pub fn Trail.name_of(self, id: JunctionId) -> Text {
   name = @junctions[id].name
