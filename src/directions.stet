@@ -48,9 +48,10 @@ pub spec fn follows(moves: [Move], legs: [Leg], junctions: [Junction]) -> Bool {
 
 pub spec fn moves_of(day: [Step]) -> [Move] { day.flat_map(step => step) }
 pub spec fn moves_in(days: [Day]) -> [Move] { days.flat_map(day => moves_of(day)) }
+pub spec fn legs_in(days: [Day]) -> [Leg] { moves_in(days).map(move => move.leg) }
 
 // A side trip brings the walker to a junction twice, and they sleep there on the first visit.
-spec fn has_true_nights(moves: [Move], stops: Set<JunctionId>) -> Bool {
+spec fn has_true_nights(moves: [Move], stops: [JunctionId]) -> Bool {
   every j in 0..moves.size {
     moves[j].follows_night
       == (stops.has(moves[j].leg.from)
@@ -59,7 +60,7 @@ spec fn has_true_nights(moves: [Move], stops: Set<JunctionId>) -> Bool {
 }
 
 // Says whether a new day begins on first reaching each stop, and nowhere else.
-pub spec fn breaks_at(days: [Day], stops: Set<JunctionId>) -> Bool {
+pub spec fn breaks_at(days: [Day], stops: [JunctionId]) -> Bool {
   has_true_nights(moves_in(days), stops) and every d, day in days {
     spec moves = moves_of(day)
     moves.size > 0
@@ -68,7 +69,7 @@ pub spec fn breaks_at(days: [Day], stops: Set<JunctionId>) -> Bool {
   }
 }
 
-pub proof fn the_walker_sleeps_where_they_chose(days: [Day], stops: Set<JunctionId>) {
+pub proof fn the_walker_sleeps_where_they_chose(days: [Day], stops: [JunctionId]) {
   require breaks_at(days, stops)
 
   // Nobody is marched past their bed: each stop that the route leaves from begins a card.
@@ -113,7 +114,7 @@ pub spec fn is_well_folded(steps: [Step]) -> Bool {
   }
 }
 
-pub fn day_by_day(legs: [Leg], junctions: [Junction], stops: Set<JunctionId>) -> List<Day> {
+pub fn day_by_day(legs: [Leg], junctions: [Junction], stops: [JunctionId]) -> List<Day> {
   // The cards cover the route once and in order, and no card or step is empty.
   claim follows(moves_in(result), legs, junctions)
   claim every day in result {
@@ -154,10 +155,11 @@ pub fn day_by_day(legs: [Leg], junctions: [Junction], stops: Set<JunctionId>) ->
   folded
 }
 
-fn moves_along(legs: [Leg], junctions: [Junction], stops: Set<JunctionId>) -> List<Move> {
+fn moves_along(legs: [Leg], junctions: [Junction], stops: [JunctionId]) -> List<Move> {
   claim follows(result, legs, junctions)
   claim has_true_nights(result, stops)
 
+  nights = Set.of(stops)
   var moves = List<Move>(), visited = Set<JunctionId>()
   for i, leg in legs {
     invariant every id: JunctionId {
@@ -175,7 +177,7 @@ fn moves_along(legs: [Leg], junctions: [Junction], stops: Set<JunctionId>) -> Li
       move_between(legs[i - 1], junctions[leg.from], leg)
     }
 
-    move.follows_night = stops.has(leg.from) and not visited.has(leg.from)
+    move.follows_night = nights.has(leg.from) and not visited.has(leg.from)
     visited.add(leg.from)
     moves.push(move)
   }

@@ -1,8 +1,8 @@
 // Turns a walker's choices into the route that they'll walk.
 import ./alternatives { Alternative, Overlap }
-import ./directions { Day }
+import ./directions { Day, legs_in, moves_in }
 import ./names
-import ./route { JunctionId, Leg }
+import ./route { JunctionId, Leg, leads }
 import ./trail { Trail }
 
 pub data Choices { via: List<Text> = [], stops: List<Text> = [], is_reversed: Bool = false }
@@ -14,6 +14,7 @@ pub data Refusal { message: Text }
 
 // What a typed name stands for. The claims take these as given, so they're only tested.
 fn position_of_alternative(trail: Trail, name: Str) -> Size? { alternative_index(trail).find(name) }
+fn id_of_place(trail: Trail, name: Str) -> JunctionId? { place_index(trail).find(name) }
 
 spec fn is_chosen(trail: Trail, via: [Text], position: Int) -> Bool {
   opaque
@@ -44,9 +45,69 @@ spec fn has_overlap(trail: Trail, via: [Text]) -> Bool {
   }
 }
 
+// The chosen route, from the start of the trail to its end.
+spec fn walk_out(trail: Trail, via: [Text]) -> [Leg] {
+  alternatives.spliced(trail.main, chosen_by(trail, via), trail.main.size)
+}
+
+spec fn passes(legs: [Leg], id: Int) -> Bool {
+  any leg in legs { leg.from == id or leg.to == id }
+}
+
+spec fn are_on_route(trail: Trail, stops: [Text], legs: [Leg]) -> Bool {
+  every name in stops { id_of_place(trail, name) is some(id) and passes(legs, id) }
+}
+
+spec fn ids_of(trail: Trail, stops: [Text]) -> [JunctionId] {
+  stops.filter_map(name => id_of_place(trail, name))
+}
+
 pub fn plan(trail: Trail, choices: Choices) -> Itinerary {
+  spec out = walk_out(trail, choices.via)
+
   // Every overlapping choice is refused, whichever of the two was given first.
   claim if has_overlap(trail, choices.via) { fails }
+
+  // Nothing else is, except for a name that's unknown or a stop that's off the route.
+  claim succeeds
+    == (not has_overlap(trail, choices.via)
+      and (every name in choices.via { position_of_alternative(trail, name) is not none })
+      and are_on_route(trail, choices.stops, out))
+
+  // The days are the chosen route, reversed exactly when that was asked for.
+  claim if succeeds {
+    if choices.is_reversed {
+      route.retraces_all(legs_in(result.days), out)
+    } else {
+      legs_in(result.days) == out
+    }
+  }
+
+  // The walker is never stranded, or sent to the wrong end of the trail.
+  claim if succeeds {
+    if choices.is_reversed {
+      leads(legs_in(result.days), trail.main.size, 0)
+    } else {
+      leads(legs_in(result.days), 0, trail.main.size)
+    }
+  }
+
+  claim if succeeds {
+    directions.follows(moves_in(result.days), legs_in(result.days), trail.junctions)
+  }
+
+  claim if succeeds {
+    directions.breaks_at(result.days, ids_of(trail, choices.stops))
+  }
+
+  claim if succeeds {
+    every day in result.days { directions.is_well_folded(day) }
+  }
+
+  claim if succeeds {
+    spec listed = chosen_by(trail, choices.via).map(each => each.name)
+    result.via == if choices.is_reversed { listed.reversed() } else { listed }
+  }
 
   chosen = find_alternatives(trail, choices.via)
   proof choosing_keeps_order_and_overlaps(trail, choices.via)
@@ -57,8 +118,11 @@ pub fn plan(trail: Trail, choices: Choices) -> Itinerary {
     via.reverse()
   }
 
+  prove every id: JunctionId { passes(legs, id) == passes(out, id) }
   stops = find_stops(trail, legs, choices.stops)
-  Itinerary { via, days: directions.day_by_day(legs, trail.junctions, stops) }
+  days = directions.day_by_day(legs, trail.junctions, stops)
+  prove legs_in(days) == legs
+  Itinerary { via, days }
 }
 
 fn alternative_index(trail: Trail) -> names.Index {
@@ -112,14 +176,27 @@ fn find_alternatives(trail: Trail, typed: [Text]) -> List<Alternative> {
   chosen
 }
 
-fn find_stops(trail: Trail, legs: [Leg], typed: [Text]) -> Set<JunctionId> {
-  index = names.Index(trail.junctions.map(junction => junction.name))
-  var on_route = Set.of(legs.map(leg => leg.to)), stops = Set<JunctionId>()
+fn place_index(trail: Trail) -> names.Index {
+  names.Index(trail.junctions.map(junction => junction.name))
+}
+
+fn find_stops(trail: Trail, legs: [Leg], typed: [Text]) -> List<JunctionId> {
+  proved require every i in 1..legs.size { legs[i - 1].to == legs[i].from }
+
+  claim succeeds == are_on_route(trail, typed, legs)
+  claim if succeeds { result == ids_of(trail, typed) }
+
+  index = place_index(trail)
+  var on_route = Set.of(legs.map(leg => leg.to)), stops = List<JunctionId>()
   on_route.add(legs[0].from)
-  for name in typed {
+  prove every id: JunctionId { on_route.has(id) == passes(legs, id) }
+  for done, name in typed {
+    invariant stops == ids_of(trail, typed[..done])
+    invariant are_on_route(trail, typed[..done], legs)
+
     id = index.find(name) else fail Refusal { message: "no place is named \"{name}\"" }
     if not on_route.has(id) { fail explain_missed_stop(trail, id) }
-    stops.add(id)
+    stops.push(id)
   }
 
   stops

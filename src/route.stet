@@ -68,6 +68,10 @@ pub spec fn retraces(home: Leg, out: Leg) -> Bool {
     }
 }
 
+pub spec fn retraces_all(home: [Leg], out: [Leg]) -> Bool {
+  home.size == out.size and every i in 0..out.size { retraces(home[i], out[out.size - 1 - i]) }
+}
+
 fn Leg.reversed(self) -> Leg {
   claim retraces(result, self)
 
@@ -90,8 +94,7 @@ fn Leg.reversed(self) -> Leg {
 }
 
 pub fn reversed(legs: [Leg]) -> List<Leg> {
-  claim result.size == legs.size
-  claim every i in 0..legs.size { retraces(result[i], legs[legs.size - 1 - i]) }
+  claim retraces_all(result, legs)
   claim result.sum(leg => leg.meters) == legs.sum(leg => leg.meters)
   claim result.sum(leg => leg.climb) == legs.sum(leg => leg.descent)
   claim result.sum(leg => leg.descent) == legs.sum(leg => leg.climb)
