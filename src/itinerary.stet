@@ -125,6 +125,19 @@ pub fn plan(trail: Trail, choices: Choices) -> Itinerary {
   Itinerary { via, days }
 }
 
+// Compares the two plans that a walker gets for the same alternatives, wherever they stop.
+pub proof fn the_walk_home_mirrors_the_walk_out(trail: Trail, there: Choices, back: Choices) {
+  require there.via == back.via, not there.is_reversed, back.is_reversed
+
+  claim if plan(trail, there) returns out and plan(trail, back) returns home {
+    directions.mirrors(home.days, out.days)
+  }
+
+  if plan(trail, there) returns out and plan(trail, back) returns home {
+    directions.retracing_mirrors_the_moves(home.days, out.days, trail.junctions)
+  }
+}
+
 fn alternative_index(trail: Trail) -> names.Index {
   names.Index(trail.alternatives.map(each => each.name))
 }

@@ -28,6 +28,10 @@ pub data Leg {
 pub data Totals { meters: Int, climb: Int, descent: Int }
 
 pub fn totals(legs: [Leg]) -> Totals {
+  claim result.meters == legs.sum(leg => leg.meters)
+  claim result.climb == legs.sum(leg => leg.climb)
+  claim result.descent == legs.sum(leg => leg.descent)
+
   Totals {
     meters: legs.sum(leg => leg.meters),
     climb: legs.sum(leg => leg.climb),
@@ -70,6 +74,16 @@ pub spec fn retraces(home: Leg, out: Leg) -> Bool {
 
 pub spec fn retraces_all(home: [Leg], out: [Leg]) -> Bool {
   home.size == out.size and every i in 0..out.size { retraces(home[i], out[out.size - 1 - i]) }
+}
+
+pub proof fn retracing_swaps_the_totals(home: [Leg], out: [Leg]) {
+  require retraces_all(home, out)
+
+  claim home.sum(leg => leg.meters) == out.sum(leg => leg.meters)
+  claim home.sum(leg => leg.climb) == out.sum(leg => leg.descent)
+  claim home.sum(leg => leg.descent) == out.sum(leg => leg.climb)
+
+  if out.size > 0 { retracing_swaps_the_totals(home[1..], out[..out.size - 1]) }
 }
 
 fn Leg.reversed(self) -> Leg {
