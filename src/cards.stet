@@ -11,6 +11,8 @@ import ./units
 data Row { mark: Int?, text: Text }
 
 pub fn write(trail: Trail, itinerary: Itinerary) -> Text {
+  claim every day in itinerary.days { result.contains(card(trail, day)) }
+
   days = itinerary.days
   var text = "{trail.title}\n"
   if not itinerary.via.is_empty() { text.add("Via {itinerary.via.join("; ")}\n") }
@@ -28,12 +30,30 @@ pub fn write(trail: Trail, itinerary: Itinerary) -> Text {
 fn legs_of(day: Day) -> List<Leg> { day.flat_map(step => step.map(move => move.leg)) }
 
 fn card(trail: Trail, steps: Day) -> Text {
+  claim result.ends_with(lay_out(rows_of(trail, steps)))
+
   legs = legs_of(steps)
   start = trail.name_of(legs[0].from)
   end = trail.name_of(legs[legs.size - 1].to)
+  "{start} to {end}\n{units.summary(route.totals(legs))}\n\n{lay_out(rows_of(trail, steps))}"
+}
+
+fn rows_of(trail: Trail, steps: Day) -> List<Row> {
+  claim tells_first_step(result, steps[0])
+  claim every k in 1..steps.size {
+    tells_later_step(result, trail, steps[k], meters_in(steps[..k]))
+  }
+
+  claim result[result.size - 1].mark == meters_in(steps)
 
   var rows = List<Row>(), mark = 0
   for index, step in steps {
+    invariant mark == meters_in(steps[..index])
+    invariant if index == 0 { rows.size == 0 } else { tells_first_step(rows, steps[0]) }
+    invariant every k in 1..index {
+      tells_later_step(rows, trail, steps[k], meters_in(steps[..k]))
+    }
+
     totals = route.totals(step.map(move => move.leg))
     if index == 0 {
       rows.push(Row { mark, text: departure(trail, step[0]) })
@@ -42,17 +62,27 @@ fn card(trail: Trail, steps: Day) -> Text {
       rows.push(Row { mark, text: instruction(trail, step[0]) })
     }
 
-    for text in remarks(step[0]) { rows.push(Row { mark: none, text }) }
+    rows.append(remarks(step[0]))
     rows.push(Row { mark: none, text: "Walk {units.summary(totals)}." })
     rows.append(sights(trail, step, mark))
     mark += totals.meters
   }
 
-  rows.push(Row { mark, text: "Arrive at {end}." })
-  "{start} to {end}\n{units.summary(route.totals(legs))}\n\n{lay_out(rows, mark)}"
+  last_step = steps[steps.size - 1]
+  rows.push(Row { mark, text: "Arrive at {trail.name_of(last_step[last_step.size - 1].leg.to)}." })
+  rows
 }
 
-fn lay_out(rows: [Row], last_mark: Int) -> Text {
+fn lay_out(rows: [Row]) -> Text {
+  claim every row in rows {
+    if row.mark is some(meters) {
+      result.contains("{units.kilometers(meters)}  {row.text}\n")
+    } else {
+      result.contains("  {row.text}\n")
+    }
+  }
+
+  last_mark = rows[rows.size - 1].mark else panic("a card ends with the walker's arrival")
   width = units.kilometers(last_mark).size + 2
   var text = "km".pad_start(width) + "\n"
   for row in rows {
@@ -71,12 +101,17 @@ fn departure(trail: Trail, move: Move) -> Text {
 
 // The walker still needs the turn at a junction where they slept.
 fn morning_turn(move: Move) -> Text? {
+  claim (result is not none) == has_turn_or_fork(move)
+  claim if result is some(text) { text == "From the way you came in, " + words_for(move) + "." }
+
   turn = try move.turn
   if turn == :straight and move.fork is none { return none }
   "From the way you came in, {turn_words(turn, move.fork)}."
 }
 
 fn instruction(trail: Trail, move: Move) -> Text {
+  claim is_instruction(result, trail, move)
+
   turn = move.turn else panic("only a route's first move has no turn")
   way = if move.leg.way.is_empty() {
     ""
@@ -92,7 +127,9 @@ fn instruction(trail: Trail, move: Move) -> Text {
 }
 
 // The lines that go between a step's instruction and its length.
-fn remarks(move: Move) -> List<Text> {
+fn remarks(move: Move) -> List<Row> {
+  claim names_the_branch(result, 0, move)
+
   var lines = List<Text>()
   if move.turn is some(turn) and move.fork is some(fork) and side_to_keep(turn, fork) is none {
     lines.push(which_way(turn, fork))
@@ -109,7 +146,7 @@ fn remarks(move: Move) -> List<Text> {
     )
   }
 
-  lines
+  lines.map(text => Row { mark: none, text })
 }
 
 // "Keep left" is all that needs saying where the way ahead splits in two.
@@ -175,4 +212,71 @@ fn folded_junction(trail: Trail, move: Move) -> Text? {
 fn passing(landmark: Landmark) -> Text {
   side = landmark.side else return "Pass {landmark.name}."
   "Pass {landmark.name} on your {side.name}."
+}
+
+// The rest is what the claims above ask of a card. It shares no code with the wording.
+
+// The words that a move's turn calls for. Where the way ahead splits in two, they name the branch.
+spec fn words_for(move: Move) -> [u8] {
+  turn = move.turn else return ""
+  if turn == :straight and move.fork is some(fork) and fork.to_left + fork.to_right == 1 {
+    return if fork.to_right == 1 { "keep left" } else { "keep right" }
+  }
+
+  match turn {
+    :straight => "continue straight"
+    :bear(:left) => "bear left"
+    :bear(:right) => "bear right"
+    :turn(:left) => "turn left"
+    :turn(:right) => "turn right"
+    :sharp(:left) => "turn sharp left"
+    :sharp(:right) => "turn sharp right"
+    :back => "turn back"
+  }
+}
+
+spec fn has_turn_or_fork(move: Move) -> Bool {
+  move.turn is some(turn) and (turn != :straight or move.fork is not none)
+}
+
+spec fn meters_in(steps: [Step]) -> Int { steps.sum(step => step.sum(move => move.leg.meters)) }
+
+spec fn is_instruction(text: [u8], trail: Trail, move: Move) -> Bool {
+  junction = trail.junctions.get(move.leg.from) else return false
+  name: [u8] = if junction.name.is_empty() { "the junction" } else { junction.name }
+  text.starts_with("At " + name + ", " + words_for(move))
+}
+
+// Unless "keep left" or "keep right" says it all, the row after a fork's turn names the branch.
+spec fn names_the_branch(rows: [Row], at: Int, move: Move) -> Bool {
+  (some(turn), some(fork)) = (move.turn, move.fork) else return true
+  if turn == :straight and fork.to_left + fork.to_right == 1 { return true }
+  row = rows.get(at) else return false
+  row.text.ends_with("take " + branch_of(fork) + ".")
+}
+
+spec fn branch_of(fork: Fork) -> [u8] {
+  if fork.to_left == 0 { return "the leftmost" }
+  if fork.to_right == 0 { return "the rightmost" }
+  if fork.to_left == 1 and fork.to_right == 1 { return "the middle one" }
+  "number " + signed_decimal(fork.to_left + 1) + " from the left"
+}
+
+// A turn or a fork where the walker slept is the first thing after their departure.
+spec fn tells_first_step(rows: [Row], step: Step) -> Bool {
+  move = step.first() else return false
+  if not has_turn_or_fork(move) { return true }
+  rows.size > 1
+    and rows[1].text == "From the way you came in, " + words_for(move) + "."
+    and names_the_branch(rows, 2, move)
+}
+
+// A later step has its instruction, at the distance that the walker has covered by then.
+spec fn tells_later_step(rows: [Row], trail: Trail, step: Step, mark: Int) -> Bool {
+  move = step.first() else return false
+  any at, row in rows {
+    row.mark == mark
+      and is_instruction(row.text, trail, move)
+      and names_the_branch(rows, at + 1, move)
+  }
 }

@@ -267,6 +267,27 @@ test "each stop ends a card, and the turn there opens the next" with scenarios {
   })
 }
 
+// Returns what a walker who came north and slept at a junction is told after leaving it.
+fn told_in_the_morning(sides: [Int]) -> Text {
+  ways = sides.map(side => "side {side}\n").join("")
+  write_file(
+    "t",
+    "trail T\nplace A\nwalk 9 m, bearing 0\nplace B\n{ways}walk 9 m, bearing 0\nplace C",
+  )
+  (_, rest) = run_command("cards t --stop B").stdout.cut_text("Leave B heading north (0°).")
+  (rest else panic("there's no second day")).cut_text("Walk").0.words().list().join(" ")
+}
+
+test "a fork at a night's stop is on the morning's card, even straight on" with scenarios {
+  with_trail("", () => {
+    expect told_in_the_morning([90, 270]) == ""
+    expect told_in_the_morning([30]) == "From the way you came in, keep left."
+    expect told_in_the_morning([330]) == "From the way you came in, keep right."
+    expect told_in_the_morning([330, 30])
+      == "From the way you came in, continue straight. Of the 3 ways ahead, take the middle one."
+  })
+}
+
 fn day_titles(arguments: Str) -> List<Text> {
   run_command(arguments).stdout
     .lines()
