@@ -1,3 +1,6 @@
+import random
+import ./sketches
+
 const sample = """
   trail Test
   place A
@@ -87,4 +90,13 @@ test "lines that don't make an alternative are refused" {
     == `8: "X" has the main path's own bearing at "A"`
   expect complaint("{begun};from A;walk 5 m, bearing 0 to 90;to B")
     == `8: "X" has the main path's own bearing at "B"`
+}
+
+test "a generated trail is read with its junctions, and every way out of each" (seed: u64) {
+  var rng = random.new(seed)
+  sketch = sketches.generate(edit rng, main_legs: 6, detours: 4)
+  found = read(sketch.file()).junctions
+  expect found.map(junction => (junction.name, junction.is_place))
+    == sketch.spots.map(spot => (spot.name, spot.is_place))
+  expect found.map(junction => Set.of(junction.ways.map(way => Int(way)))) == sketch.exits()
 }
