@@ -1,0 +1,238 @@
+// A plain model of the cards, down to the last character. It's written from SPEC.md, NOTES.md and
+// README.md, and shares no code with the program.
+import math { pi }
+import random { Rng }
+import ./sketches { Hop, Sight, Sketch }
+
+pub data Wish { via: List<Text>, stops: List<Text>, is_reversed: Bool = false }
+
+fn in_order(sights: [Sight]) -> List<Sight> { sights.sorted_by(sight => sight.at) }
+
+table other_side(side: Str) -> Str {
+  "left"  => "right"
+  "right" => "left"
+  else    => "here"
+}
+
+fn backward(hops: [Hop]) -> List<Hop> {
+  hops.reversed().map(hop => Hop {
+    ..hop,
+    from: hop.to,
+    to: hop.from,
+    up: hop.down,
+    down: hop.up,
+    leaving: (hop.arriving + 180) % 360,
+    arriving: (hop.leaving + 180) % 360,
+    sights: in_order(hop.sights).reversed().map(sight => Sight {
+      name: sight.name,
+      at: hop.meters - sight.at,
+      side: other_side(sight.side),
+    }),
+  })
+}
+
+// Walks along the main path, taking each chosen detour as it comes. Returns none if that misses
+// one.
+pub fn walk_out(sketch: Sketch, via: [Text]) -> List<Hop>? {
+  chosen = sketch.detours.filter(detour => via.has(detour.name))
+  var hops = List<Hop>(), at = 0, taken = 0
+  loop {
+    for detour in chosen {
+      if detour.from == at and detour.to == at {
+        hops.extend(detour.hops)
+        taken += 1
+      }
+    }
+
+    if at == sketch.main.size { break }
+    if chosen.first_where(d => d.from != d.to and min(d.from, d.to) == at) is some(detour) {
+      hops.append(if detour.from == at { detour.hops } else { backward(detour.hops) })
+      taken += 1
+      at = max(detour.from, detour.to)
+    } else {
+      hops.push(sketch.main[at])
+      at += 1
+    }
+  }
+
+  if taken == chosen.size { hops } else { none }
+}
+
+// Chooses alternatives and stops in any order, perhaps twice. A few of the stops are off the route.
+pub fn some_wish(edit rng: Rng, sketch: Sketch) -> Wish {
+  via = List.filled_by(rng.below(sketch.detours.size + 1), _ => "A{rng.below(sketch.detours.size)}")
+  hops = walk_out(sketch, via) else sketch.main
+  var ids = List.filled_by(rng.below(6), _ => hops[rng.below(hops.size)].to)
+  if rng.chance(0.2) { ids.push(rng.below(sketch.spots.size)) }
+  Wish { via, stops: ids.map(id => sketch.spots[id].name).filter(name => not name.is_empty()) }
+}
+
+// The degrees from one heading to another, which are negative to the left.
+fn swing(arriving: Int, leaving: Int) -> Int {
+  radians = F64(leaving - arriving).to_radians()
+  degrees = (radians.cos().acos() * 180.0 / pi).round().to_int() else panic("it isn't a number")
+  if degrees < 180 and radians.sin() < 0.0 { -degrees } else { degrees }
+}
+
+fn direction(degrees: Int) -> Text {
+  if degrees.abs() <= 20 { return "ahead" }
+  if degrees == 180 { "back" } else if degrees < 0 { "left" } else { "right" }
+}
+
+fn turn_words(degrees: Int) -> Text {
+  side = direction(degrees)
+  match degrees.abs() {
+    0..=20 => "continue straight"
+    21..=60 => "bear {side}"
+    121..=179 => "turn sharp {side}"
+    else => "turn {side}"
+  }
+}
+
+// What a walker is told at a junction: the turn, and perhaps a sentence that picks out their way.
+data Advice { turn: Text, branch: Text = "" }
+
+const nothing_to_say = Advice { turn: "continue straight" }
+
+fn advice(exits: Set<Int>, arriving: Int, leaving: Int) -> Advice {
+  own = swing(arriving, leaving)
+  (turn, toward) = (turn_words(own), direction(own))
+  rivals = exits
+    .map(exit => swing(arriving, exit))
+    .filter(other => if toward == "ahead" { other.abs() <= 60 } else { direction(other) == toward })
+    .sorted()
+  place = rivals.find(own) else panic("the walker's own way is among them")
+  if rivals.size == 1 { return Advice { turn } }
+  if rivals.size == 2 and toward == "ahead" {
+    return Advice { turn: if place == 0 { "keep left" } else { "keep right" } }
+  }
+
+  var which = "number {place + 1} from the left"
+  if rivals.size == 3 { which = "the middle one" }
+  if place == 0 { which = "the leftmost" }
+  if place == rivals.size - 1 { which = "the rightmost" }
+  lying = if toward == "ahead" { toward } else { "on your {toward}" }
+  Advice { turn, branch: "Of the {rivals.size} ways {lying}, take {which}." }
+}
+
+fn heading(bearing: Int) -> Text {
+  points = "north northeast east southeast south southwest west northwest".words().list()
+  nearest = List.filled_by(8, i => swing(bearing, i * 45).abs()).find_min_by(degrees => degrees)
+  "{points[nearest else panic("there are eight")]} ({bearing}°)"
+}
+
+fn km(meters: Int) -> Text { (F64(meters) / 1000.0).to_fixed(3) }
+
+fn totals(hops: [Hop]) -> Text {
+  (meters, up, down) = (hops.sum(h => h.meters), hops.sum(h => h.up), hops.sum(h => h.down))
+  var parts: List<Text> = [if meters < 1000 { "{meters} m" } else { "{F64(meters) / 1000.0} km" }]
+  if up > 0 { parts.push("up {up} m") }
+  if down > 0 { parts.push("down {down} m") }
+  parts.join(", ")
+}
+
+// A hop, with what the walker finds at the junction where it begins.
+data Stage { hop: Hop, advice: Advice, is_new_way: Bool, is_new_path: Bool }
+
+fn name_of(sketch: Sketch, id: Int) -> Text {
+  if sketch.spots[id].name == "" { "the junction" } else { sketch.spots[id].name }
+}
+
+// `mark` is the distance walked so far, and `gap` is as wide as that, for a line with no mark.
+fn opening(sketch: Sketch, stage: Stage, is_first: Bool, mark: Str, gap: Str) -> Text {
+  (hop, turn) = (stage.hop, stage.advice.turn)
+  name = name_of(sketch, hop.from)
+  var link = if stage.is_new_way { "onto" } else { "to stay on" }
+  if turn == "turn back" { link = "along" }
+  if is_first { link = "on" }
+  way = if hop.way == "" { "" } else { " {link} {hop.way}" }
+
+  var text = "{mark}  At {name}, {turn}{way}.\n"
+  if is_first {
+    text = "{mark}  Leave {name} heading {heading(hop.leaving)}{way}.\n"
+    if stage.advice != nothing_to_say { text.add("{gap}  From the way you came in, {turn}.\n") }
+  }
+
+  if stage.advice.branch != "" { text.add("{gap}  {stage.advice.branch}\n") }
+  if stage.is_new_path {
+    path = if hop.path == "" { "the main path again" } else { "the alternative \"{hop.path}\"" }
+    text.add("{gap}  This is {path}.\n")
+  }
+
+  text
+}
+
+fn Stage.is_folded(self) -> Bool { @advice == nothing_to_say and not @is_new_path }
+
+fn card(sketch: Sketch, day: [Stage]) -> Text {
+  hops = day.map(stage => stage.hop)
+  (start, end) = (name_of(sketch, hops[0].from), name_of(sketch, hops[hops.size - 1].to))
+  width = km(hops.sum(hop => hop.meters)).size + 2
+  gap = " ".repeat(width)
+  var text = "{start} to {end}\n{totals(hops)}\n\n{"km".pad_start(width)}\n", walked = 0
+  for index, stage in day {
+    (hop, spot, mark) = (stage.hop, sketch.spots[stage.hop.from], km(walked).pad_start(width))
+    onward = stage.is_new_way and hop.way != ""
+    if index == 0 or not stage.is_folded() {
+      folded = day[index + 1..].find_where(next => not next.is_folded()) else day.size - index - 1
+      text.add(opening(sketch, stage, index == 0, mark, gap))
+      text.add("{gap}  Walk {totals(hops[index..index + 1 + folded])}.\n")
+    } else if spot.is_place {
+      rest = if onward { " and continue on {hop.way}" } else { "" }
+      text.add("{mark}    Pass through {spot.name}{rest}.\n")
+    } else if onward {
+      text.add("{mark}    Continue on {hop.way}.\n")
+    }
+
+    for sight in in_order(hop.sights) {
+      side = if sight.side == "here" { "" } else { " on your {sight.side}" }
+      text.add("{km(walked + sight.at).pad_start(width)}    Pass {sight.name}{side}.\n")
+    }
+
+    walked += hop.meters
+  }
+
+  "{text}{km(walked).pad_start(width)}  Arrive at {end}.\n"
+}
+
+// Each case is named after words that the refusal has in it.
+pub table Refused | words: Str {
+  overlap         | "can't both be chosen"
+  missed_stop     | "isn't on your route"
+}
+
+pub fn cards(sketch: Sketch, wish: Wish) -> Text {
+  out = walk_out(sketch, wish.via) else fail Refused.overlap
+  hops = if wish.is_reversed { backward(out) } else { out }
+  exits = sketch.exits()
+
+  var days: List<List<Stage>> = [[]], unreached = Set.of(wish.stops)
+  _ = unreached.swap_remove(sketch.spots[hops[0].from].name)
+  for index, hop in hops {
+    before = hops.get(index - 1)
+    days[days.size - 1].push(Stage {
+      hop,
+      advice: before.map(it => advice(exits[hop.from], it.arriving, hop.leaving))
+        else nothing_to_say,
+      is_new_way: hop.way != (before?.way else ""),
+      is_new_path: hop.path != (before?.path else ""),
+    })
+
+    name = sketch.spots[hop.to].name
+    if unreached.has(name) and index < hops.size - 1 { days.push([]) }
+    _ = unreached.swap_remove(name)
+  }
+
+  if not unreached.is_empty() { fail Refused.missed_stop }
+
+  var text = "T\n", paths = hops.map(hop => hop.path).filter(path => path != "")
+  paths.dedup()
+  if not paths.is_empty() { text.add("Via {paths.join("; ")}\n") }
+  if days.size > 1 { text.add("{days.size} days, {totals(hops)}\n") }
+  for index, day in days {
+    title = if days.size > 1 { "Day {index + 1} of {days.size}: " } else { "" }
+    text.add("\n{title}{card(sketch, day)}")
+  }
+
+  text
+}
