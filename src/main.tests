@@ -1,5 +1,8 @@
 // These tests run the real main on a simulated machine.
+import random
 import server/scenarios { CommandResult, run_command, start_command, write_file }
+import ./model { Wish }
+import ./sketches
 
 const hill = """
   trail Over the hill
@@ -319,6 +322,28 @@ test "a stop has to be on the chosen route" with scenarios {
       1,
       `"Barrio" isn't on your route: an alternative that you chose bypasses it`,
     )
+  })
+}
+
+test "the command prints the model's cards, with its options in any order" (
+  seed: u64,
+  is_reversed: Bool,
+) with scenarios {
+  var rng = random.new(seed)
+  sketch = sketches.generate(edit rng, main_legs: 6, detours: 3)
+  wish = Wish { ..model.some_wish(edit rng, sketch), is_reversed }
+  var options = wish.via.map(name => "--via {name}") + wish.stops.map(name => "--stop {name}")
+  if is_reversed { options.push("--reverse") }
+  rng.shuffle(edit options)
+
+  with_trail(sketch.file(), () => {
+    ran = run_command("cards t {options.join(" ")}")
+    expected = model.cards(sketch, wish) catch reason {
+      expect ran.exit_code == 1 and ran.stdout == "" and ran.stderr.contains(reason.words)
+      return
+    }
+
+    expect ran == CommandResult { stdout: expected }
   })
 }
 

@@ -39,5 +39,11 @@ expect_text out '1.2 km, down 20 m'
 expect_exit 2 "$PROGRAM" cards missing
 expect_text err 'no such file or folder'
 
+# A full disk mustn't pass for a complete set of cards.
+if [ -c /dev/full ]; then
+  expect_exit 3 sh -c '"$0" cards short.trail > /dev/full' "$PROGRAM"
+  expect_text err 'the output is incomplete'
+fi
+
 expect_exit 0 "$PROGRAM" --help
 expect_text out usage

@@ -1,0 +1,17 @@
+import random
+import ./model
+import ./reader
+import ./sketches
+
+test "list names just the alternatives that can't be walked together" (seed: u64) {
+  var rng = random.new(seed)
+  sketch = sketches.generate(edit rng, main_legs: 8, detours: 6)
+  listed = write(reader.read(sketch.file()))
+  names = sketch.detours.map(detour => detour.name)
+  for name in names {
+    (_, some(rest)) = listed.cut_text("Alternative \"{name}\"") else panic("{name} isn't listed")
+    (_, clashes) = rest.cut_text("\n\n").0.cut_text("Can't be chosen with ")
+    expect (clashes else "").replace(";", "").words().map(word => "{word}").sorted()
+      == names.filter(other => model.walk_out(sketch, [name, other]) is none)
+  }
+}
