@@ -4,7 +4,7 @@ import ./compass { Bearing }
 import ./names
 import ./route { JunctionId, Landmark, Leg }
 import ./statements { Mistake, Statement, Walk, mistake }
-import ./trail { Junction, Trail }
+import ./trail { Junction, Trail, knows_the_ways }
 
 pub data FileError { line_number: Int, message: Text }
 
@@ -26,8 +26,16 @@ type Reader {
   position: Position = :unstarted,
   all_meters: Int = 0,  // If this fits in an Int, so does every total of every route.
 }
+  claim knows_the_ways(@junctions, @main) and knows_the_ways(@junctions, @legs)
+  claim every _, each in @alternatives { knows_the_ways(@junctions, each.legs) }
 
 pub fn read(text: Str) -> Trail {
+  // Every path can make a fork, even an alternative that the walker didn't choose.
+  claim if succeeds { knows_the_ways(result.junctions, result.main) }
+  claim if succeeds {
+    every each in result.alternatives { knows_the_ways(result.junctions, each.legs) }
+  }
+
   var reader: Reader? = none, last_line_number = 1
   {
     for index, line in text.lines() {

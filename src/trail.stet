@@ -1,12 +1,22 @@
 // A trail, as its volunteers describe it.
 import ./alternatives { Alternative, MainPath }
 import ./compass { Bearing }
-import ./route { JunctionId }
+import ./route { JunctionId, Leg }
 
 pub data Junction {
   name: Text,  // This is empty if the junction has no name.
   is_place: Bool,  // A place is named on the cards even if the walker goes straight through it.
   ways: Set<Bearing> = Set(),  // The bearing of every way that leads away from the junction.
+}
+
+// Says whether the junctions at both ends of each leg count it among their ways.
+pub spec fn knows_the_ways(junctions: [Junction], legs: [Leg]) -> Bool {
+  every leg in legs {
+    leg.from < junctions.size
+      and leg.to < junctions.size
+      and junctions[leg.from].ways.has(leg.leaving)
+      and junctions[leg.to].ways.has((leg.arriving + 180) % 360)
+  }
 }
 
 pub data Trail {
