@@ -54,6 +54,15 @@ fn check_file(file: cli.File) -> Text {
 }
 
 fn write_cards(trail: Trail, options: CardOptions) -> Text {
+  spec asked = Choices { via: options.via, stops: options.stop, is_reversed: options.reverse }
+
+  // The options reach the plan as they were given, and its cards come back untouched.
+  claim if itinerary.plan(trail, asked) returns planned {
+    succeeds and result == cards.write(trail, planned)
+  } else {
+    fails
+  }
+
   choices = Choices { via: options.via, stops: options.stop, is_reversed: options.reverse }
   planned = itinerary.plan(trail, choices) catch e {
     fail Failure { exit_code: refused, message: e.message }
