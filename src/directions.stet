@@ -83,20 +83,9 @@ pub proof fn the_walker_sleeps_where_they_chose(days: [Day], stops: [JunctionId]
   claim every d in 1..days.size { stops.has(moves_of(days[d])[0].leg.from) }
 
   spec moves = moves_in(days)
-  prove every day in days { moves.has(moves_of(day)[0]) }
   prove every move in moves {
     if move.follows_night {
       any day in days { moves_of(day)[0] == move }
-    }
-  }
-
-  prove every j in 0..moves.size {
-    if stops.has(moves[j].leg.from) {
-      any day in days { moves_of(day)[0].leg.from == moves[j].leg.from }
-    }
-  } by {
-    if moves.find_where(move => move.leg.from == moves[j].leg.from) is some(first) {
-      prove moves[first].follows_night
     }
   }
 }
@@ -131,8 +120,6 @@ pub proof fn retracing_mirrors_the_moves(home: [Day], out: [Day], junctions: [Ju
       and compass.are_mirror_images(one, other)
   } by {
     spec j = there.size - i
-    prove is_true_move(there[i], there[i - 1].leg, junctions)
-    prove is_true_move(back[j], back[j - 1].leg, junctions)
     prove route.retraces(legs_in(home)[j], legs_in(out)[i - 1])
     prove route.retraces(legs_in(home)[j - 1], legs_in(out)[i])
     compass.walking_back_mirrors_the_turn(there[i - 1].leg.arriving, there[i].leg.leaving)

@@ -153,7 +153,6 @@ proof fn choosing_keeps_order_and_overlaps(trail: Trail, via: [Text]) {
   spec positions = chosen_positions(trail, via)
   spec all = trail.alternatives
   prove every j in 0..all.size, i in 0..j { all[i].rank() <= all[j].rank() }
-  prove every k in 0..chosen.size { chosen[k] == all[positions[k]] }
   prove if has_overlap(trail, via) {
     any j in 0..chosen.size, i in 0..j {
       alternatives.overlap(all[positions[i]], all[positions[j]])
