@@ -66,18 +66,40 @@ path comes first. It begins and ends at a place, and has one walk between each t
 
 ## What's proved, and what's only tested
 
-Proved of the route and its steps, before they're put into words:
-- Reversing a route keeps its length to the meter, swaps climb with descent, mirrors every turn, and
-  puts each landmark at the same spot on the other side.
-- A turn to the right is clockwise, and one to the left is counterclockwise.
-- A junction where the heading changes by more than 20° is never folded away.
-- Splicing is refused exactly when two of the alternatives overlap. Otherwise the route runs from end
-  to end with no gap, by those alternatives and what they leave of the main path.
-- The days cover the route once and in order. One ends on first reaching each stop, and nowhere else.
-- If another of a junction's known ways would get the same turn as yours, that's found to be a fork,
-  and a fork is never folded away.
+The proofs are about `cards`, for any trail and any choices. They take the trail as it was read, and
+each typed name as it was matched. They cover the runs that finish, and don't rule out a crash.
 
-Only tested: reading the file, finding names and each junction's ways, passing each stage's result
-to the next, how sharp a turn is called, which branch of a fork is named, `list`, `check`, and
-all printed words and figures. The printed cards are compared with a plain model on generated
-trails, both ways. That the paths which were read join up is checked on every run.
+Proved of the plan that the cards are made from:
+- A choice is refused exactly when two of its alternatives overlap, in whatever order they're given,
+  or a name is unknown, or a stop isn't on the route.
+- Otherwise the days are the main path with the chosen alternatives in place of their stretches,
+  once and in order, from end to end with no gap. It's reversed exactly when you ask for that.
+- The walk home is as long as the walk out to the meter, swaps climb with descent, mirrors every
+  turn, and has each landmark at the same spot on the other side.
+- A day ends on first reaching each stop and at the end of the route, and nowhere else. No day is
+  empty, so a stop where the route begins adds none.
+- A turn to the right is clockwise, one to the left is counterclockwise, and up to 20° is straight on.
+- A fork is found exactly when another of the junction's ways could be mistaken for yours, and those
+  ways are counted on each side. Every path in the trail is among the ways, chosen or not.
+- A junction is folded away exactly when it's straight on, with no fork and no night's stop, and no
+  chosen alternative begins or ends there.
+
+Proved of the cards' text:
+- Every day's card is in it.
+- Each step after a card's first has a line with its distance, its junction and its turn.
+- A turn or a fork where you slept is on the morning's card, even if the way is straight on.
+- Each fork says "keep left" or "keep right", or names the branch to take, such as "the leftmost".
+
+Checked on every run: that the paths which were read join up, that each landmark lies along its
+walk, and that the alternatives are in order and end on the main path.
+
+Only tested:
+- That the trail is what its file says, including its `side` lines, and which mistakes are refused.
+- Matching a typed name, and reading the command line.
+- Whether a turn is called "bear", "turn" or "turn sharp".
+- The rest of a card: the order of its lines, how figures are written, its totals, the heading on
+  leaving, the names of ways, the landmarks, and the words around a fork's branch.
+- Printing, exit codes, the wording of refusals, `list` and `check`.
+
+The whole output of `cards` is compared with a plain model, src/model.tests, out and home, on
+generated trails that have every kind of line. test/large.sh runs a trail of 100,000 legs.
