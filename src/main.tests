@@ -229,6 +229,29 @@ test "an alternative that wasn't chosen still makes a fork" with scenarios {
   })
 }
 
+test "a fork where the walk begins is on the first card" with scenarios {
+  text = """
+    trail T
+    place A
+      side 350
+      walk 1000 m, bearing 0
+    place B
+
+    alternative X
+    from A
+      walk 1100 m, bearing 10 to 350
+    to B
+    """
+  with_trail(text, () => {
+    (options, advice) = each(
+      ("", "Of the 3 ways ahead, take the middle one."),
+      ("--via X", "Of the 3 ways ahead, take the rightmost."),
+      ("--reverse", "Of the 2 ways ahead, take the rightmost."),
+    )
+    expect run_command("cards t {options}").stdout.contains("°).\n         {advice}\n")
+  })
+}
+
 test "each stop ends a card, and the turn there opens the next" with scenarios {
   with_trail(hill, () => {
     expect_output(
