@@ -235,6 +235,7 @@ spec fn words_for(move: Move) -> [u8] {
   }
 }
 
+// Says whether the walker came in by another leg, and has to do more than follow it.
 spec fn has_turn_or_fork(move: Move) -> Bool {
   move.turn is some(turn) and (turn != :straight or move.fork is not none)
 }
@@ -247,10 +248,10 @@ spec fn is_instruction(text: [u8], trail: Trail, move: Move) -> Bool {
   text.starts_with("At " + name + ", " + words_for(move))
 }
 
-// Unless "keep left" or "keep right" says it all, the row after a fork's turn names the branch.
+// Unless "keep left" or "keep right" has said it all, the row at `at` names a fork's branch.
 spec fn names_the_branch(rows: [Row], at: Int, move: Move) -> Bool {
-  (some(turn), some(fork)) = (move.turn, move.fork) else return true
-  if turn == :straight and fork.to_left + fork.to_right == 1 { return true }
+  fork = move.fork else return true
+  if move.turn == :straight and fork.to_left + fork.to_right == 1 { return true }
   row = rows.get(at) else return false
   row.text.ends_with("take " + branch_of(fork) + ".")
 }
@@ -262,10 +263,10 @@ spec fn branch_of(fork: Fork) -> [u8] {
   "number " + signed_decimal(fork.to_left + 1) + " from the left"
 }
 
-// A turn or a fork where the walker slept is the first thing after their departure.
+// A turn or a fork where the day begins is the first thing after the walker's departure.
 spec fn tells_first_step(rows: [Row], step: Step) -> Bool {
   move = step.first() else return false
-  if not has_turn_or_fork(move) { return true }
+  if not has_turn_or_fork(move) { return names_the_branch(rows, 1, move) }
   rows.size > 1
     and rows[1].text == "From the way you came in, " + words_for(move) + "."
     and names_the_branch(rows, 2, move)

@@ -31,8 +31,13 @@ spec fn is_true_move(move: Move, before: Leg, junctions: [Junction]) -> Bool {
     and move.changes_path == (leg.alternative != before.alternative)
 }
 
-spec fn is_true_start(move: Move) -> Bool {
-  move.turn is none and move.fork is none and move.changes_path == (move.leg.alternative != "")
+// A walker who's setting out faces along their first leg, and could still take a way beside it.
+spec fn is_true_start(move: Move, junctions: [Junction]) -> Bool {
+  leg = move.leg
+  junction = junctions.get(leg.from) else return false
+  move.turn is none
+    and forks.is_true_fork(move.fork, junction.ways.keys(), leg.leaving, leg.leaving)
+    and move.changes_path == (leg.alternative != "")
 }
 
 spec fn are_true_moves(moves: [Move], junctions: [Junction]) -> Bool {
@@ -41,7 +46,7 @@ spec fn are_true_moves(moves: [Move], junctions: [Junction]) -> Bool {
 
 pub spec fn follows(moves: [Move], legs: [Leg], junctions: [Junction]) -> Bool {
   moves.size == legs.size
-    and (moves.size == 0 or is_true_start(moves[0]))
+    and (moves.size == 0 or is_true_start(moves[0], junctions))
     and are_true_moves(moves, junctions)
     and every i in 0..legs.size { moves[i].leg == legs[i] }
 }

@@ -94,7 +94,9 @@ data Advice { turn: Text, branch: Text = "" }
 
 const nothing_to_say = Advice { turn: "continue straight" }
 
-fn advice(exits: Set<Int>, arriving: Int, leaving: Int) -> Advice {
+// A walker who's setting out came in by no way, and faces along their own.
+fn advice(exits: Set<Int>, came_in: Int?, leaving: Int) -> Advice {
+  arriving = came_in else leaving
   own = swing(arriving, leaving)
   (turn, toward) = (turn_words(own), direction(own))
   rivals = exits
@@ -103,7 +105,7 @@ fn advice(exits: Set<Int>, arriving: Int, leaving: Int) -> Advice {
     .sorted()
   place = rivals.find(own) else panic("the walker's own way is among them")
   if rivals.size == 1 { return Advice { turn } }
-  if rivals.size == 2 and toward == "ahead" {
+  if rivals.size == 2 and toward == "ahead" and came_in is not none {
     return Advice { turn: if place == 0 { "keep left" } else { "keep right" } }
   }
 
@@ -132,7 +134,7 @@ fn totals(hops: [Hop]) -> Text {
 }
 
 // A hop, with what the walker finds at the junction where it begins.
-data Stage { hop: Hop, advice: Advice, is_new_way: Bool, is_new_path: Bool }
+data Stage { hop: Hop, advice: Advice, has_come_in: Bool, is_new_way: Bool, is_new_path: Bool }
 
 fn name_of(sketch: Sketch, id: Int) -> Text {
   if sketch.spots[id].name == "" { "the junction" } else { sketch.spots[id].name }
@@ -150,7 +152,9 @@ fn opening(sketch: Sketch, stage: Stage, is_first: Bool, mark: Str, gap: Str) ->
   var text = "{mark}  At {name}, {turn}{way}.\n"
   if is_first {
     text = "{mark}  Leave {name} heading {heading(hop.leaving)}{way}.\n"
-    if stage.advice != nothing_to_say { text.add("{gap}  From the way you came in, {turn}.\n") }
+    if stage.has_come_in and stage.advice != nothing_to_say {
+      text.add("{gap}  From the way you came in, {turn}.\n")
+    }
   }
 
   if stage.advice.branch != "" { text.add("{gap}  {stage.advice.branch}\n") }
@@ -212,8 +216,8 @@ pub fn cards(sketch: Sketch, wish: Wish) -> Text {
     before = hops.get(index - 1)
     days[days.size - 1].push(Stage {
       hop,
-      advice: before.map(it => advice(exits[hop.from], it.arriving, hop.leaving))
-        else nothing_to_say,
+      advice: advice(exits[hop.from], before?.arriving, hop.leaving),
+      has_come_in: before is not none,
       is_new_way: hop.way != (before?.way else ""),
       is_new_path: hop.path != (before?.path else ""),
     })

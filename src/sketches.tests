@@ -73,13 +73,18 @@ fn new_hop(edit rng: Rng, from: Int, to: Int, heading: Int, path: Str) -> Hop {
   }
 }
 
-// Adds side ways where a hop ends, mostly ahead of a walker who comes in by it or by the next.
+// Adds side ways to a spot, mostly ahead of a walker who has one of these headings.
+fn Sketch.add_sides_at(edit self, edit rng: Rng, id: Int, headings: [Int]) {
+  for _ in 0..pick(edit rng, [0, 0, 0, 1, 2, 5]) {
+    heading = pick(edit rng, headings)
+    @spots[id].sides.push(bent(edit rng, heading))
+  }
+}
+
+// Adds side ways between each two hops, for a walker who comes in by either.
 fn Sketch.add_sides(edit self, edit rng: Rng, hops: [Hop]) {
   for index in 1..hops.size {
-    for _ in 0..pick(edit rng, [0, 0, 0, 1, 2, 5]) {
-      heading = pick(edit rng, [hops[index - 1].arriving, hops[index].leaving + 180])
-      @spots[hops[index].from].sides.push(bent(edit rng, heading))
-    }
+    @add_sides_at(edit rng, hops[index].from, [hops[index - 1].arriving, hops[index].leaving + 180])
   }
 }
 
@@ -122,6 +127,8 @@ pub fn generate(edit rng: Rng, main_legs: Int, detours: Int) -> Sketch {
 
   sketch.add_sides(edit rng, sketch.main)
   for _ in 0..detours { sketch.add_detour(edit rng) }
+  sketch.add_sides_at(edit rng, 0, [sketch.main[0].leaving])
+  sketch.add_sides_at(edit rng, main_legs, [sketch.main[main_legs - 1].arriving + 180])
   sketch
 }
 
