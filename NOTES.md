@@ -20,7 +20,8 @@
 - A change of heading is "bear" from 21° to 60°, "turn" up to 120°, "turn sharp" up to 179°, and
   "turn back" at 180°.
 - Going straight on, any other way within 60° of straight ahead makes a fork. On a turn, any other
-  way on the same side does. A fork one way may be only a merge the other way, and is then folded.
+  way that turns to the same side by more than 20° does. Where the walk begins, "ahead" is along the
+  walker's own way. A fork one way may be only a merge the other way, and is then folded.
 - Ways that leave a junction on the same bearing count as one. So an alternative that leaves or
   rejoins on the main path's own bearing is refused: it should end where the two really part.
 - A side trip can't be chosen with an alternative that bypasses its junction. Side trips from one

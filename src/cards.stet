@@ -131,8 +131,8 @@ fn remarks(move: Move) -> List<Row> {
   claim names_the_branch(result, 0, move)
 
   var lines = List<Text>()
-  if move.turn is some(turn) and move.fork is some(fork) and side_to_keep(turn, fork) is none {
-    lines.push(which_way(turn, fork))
+  if move.fork is some(fork) and side_to_keep(move.turn, fork) is none {
+    lines.push(which_way(move.turn, fork))
   }
 
   if move.changes_path {
@@ -150,16 +150,16 @@ fn remarks(move: Move) -> List<Row> {
 }
 
 // "Keep left" is all that needs saying where the way ahead splits in two.
-fn side_to_keep(turn: Turn, fork: Fork) -> Side? {
+fn side_to_keep(turn: Turn?, fork: Fork) -> Side? {
   match (turn, fork.to_left, fork.to_right) {
-    (:straight, 0, 1) => :left
-    (:straight, 1, 0) => :right
+    (some(:straight), 0, 1) => :left
+    (some(:straight), 1, 0) => :right
     else => none
   }
 }
 
-fn which_way(turn: Turn, fork: Fork) -> Text {
-  direction = if turn.side() is some(side) { "on your {side.name}" } else { "ahead" }
+fn which_way(turn: Turn?, fork: Fork) -> Text {
+  direction = if turn?.side() is some(side) { "on your {side.name}" } else { "ahead" }
   choice = match (fork.to_left, fork.to_right) {
     (0, _) => "the leftmost"
     (_, 0) => "the rightmost"

@@ -201,10 +201,11 @@ fn moves_along(legs: [Leg], junctions: [Junction], stops: [JunctionId]) -> List<
         == (stops.has(legs[j].from) and every k in 0..j { legs[k].from != legs[j].from })
     }
 
+    junction = junctions[leg.from]
     var move = if i == 0 {
-      first_move(leg)
+      first_move(junction, leg)
     } else {
-      move_between(legs[i - 1], junctions[leg.from], leg)
+      move_between(legs[i - 1], junction, leg)
     }
 
     move.follows_night = nights.has(leg.from) and not visited.has(leg.from)
@@ -215,8 +216,13 @@ fn moves_along(legs: [Leg], junctions: [Junction], stops: [JunctionId]) -> List<
   moves
 }
 
-fn first_move(leg: Leg) -> Move {
-  Move { leg, turn: none, changes_path: not leg.alternative.is_empty() }
+fn first_move(junction: Junction, leg: Leg) -> Move {
+  Move {
+    leg,
+    turn: none,
+    fork: forks.find(junction.ways.keys(), leg.leaving, leg.leaving),
+    changes_path: not leg.alternative.is_empty(),
+  }
 }
 
 fn move_between(before: Leg, junction: Junction, leg: Leg) -> Move {
