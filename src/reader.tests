@@ -38,6 +38,12 @@ fn complaint(lines: Str) -> Text {
   "none"
 }
 
+test "a line break that the reader doesn't know can't hide the line after it" {
+  hiding = each("junction\r", "junction;# The fork\u{2028}")
+  expect complaint("trail T;place A;walk;{hiding}side 30;walk;place B")
+    .ends_with("the line has a stray line break in it: lines end with LF or CR LF")
+}
+
 test "lines that don't make a main path are refused, with the line's number" {
   expect complaint("") == "1: the file describes no trail"
   expect complaint("# hello;place A") == `2: the file has to begin with "trail" and a title`
