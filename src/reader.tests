@@ -106,3 +106,32 @@ test "a generated trail is read with its junctions, and every way out of each" (
     == sketch.spots.map(spot => (spot.name, spot.is_place))
   expect found.map(junction => Set.of(junction.ways.map(way => Int(way)))) == sketch.exits()
 }
+
+// These are all the characters that Unicode says must end a line.
+const line_ends: List<Text> = [
+  "\n",
+  "\r\n",
+  "\r",
+  "\u{b}",
+  "\u{c}",
+  "\u{85}",
+  "\u{2028}",
+  "\u{2029}",
+]
+
+test "however a line ends, the file is read as the same trail or refused at that line" (seed: u64) {
+  var rng = random.new(seed)
+  file = sketches.generate(edit rng, main_legs: 3, detours: 1).file()
+  var lines = file.lines().map(line => "{line}")
+  at = rng.below(lines.size - 1)
+  if rng.chance(0.3) { lines.insert(at, "# A comment") }
+  lines[at].add(each(line_ends) + lines[at + 1])
+  _ = lines.remove(at + 1)
+
+  found = read(lines.join("\n")) catch e {
+    expect e.line_number == at + 1
+    return
+  }
+
+  expect found == read(file)
+}
