@@ -51,8 +51,9 @@ With `cards` and `--reverse`, that prints:
       2.400    Pass a well on your right.
       2.500  Arrive at Aldea.
 
-The file is UTF-8. Indentation doesn't matter, and a line that begins with `#` is a comment. The main
-path comes first. It begins and ends at a place, and has one walk between each two junctions.
+The file is UTF-8, and its lines end with LF or CR LF. Indentation doesn't matter, and a line that
+begins with `#` is a comment. The main path comes first. It begins and ends at a place, and has one
+walk between each two junctions.
 
 | Line | Meaning |
 |-|-|

@@ -30,6 +30,11 @@ pub fn mistake(message: Str) -> Mistake { Mistake { message } }
 
 // Returns none for a blank line or a comment.
 pub fn parse(line: Str) -> Statement? {
+  // It would count as a space below, but an editor shows what follows it as a line of its own.
+  if unicode.trim(line).chars.any(c => is_line_break(c)) {
+    fail mistake("the line has a stray line break in it: lines end with LF or CR LF")
+  }
+
   text = unicode.words(line).join(" ")
   if text.is_empty() or text.starts_with("#") { return none }
   if text.chars.any(c => c.is_unsafe_to_print()) {
@@ -50,6 +55,8 @@ pub fn parse(line: Str) -> Statement? {
     else => fail mistake("a line can't begin with \"{keyword}\"")
   }
 }
+
+fn is_line_break(c: Char) -> Bool { c is '\u{a}'..='\u{d}' | '\u{85}' | '\u{2028}' | '\u{2029}' }
 
 // Returns the text before and after the first separator, trimmed.
 fn cut_at(text: Str, separator: Ascii) -> (Str, Str) {

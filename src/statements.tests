@@ -2,6 +2,7 @@ test "each kind of line is read" {
   expect parse(each("", " \t", "  # a comment")) is none
   expect parse("trail Camino  Francés ") == :trail("Camino Francés")
   expect parse("place\tZubiri") == :place("Zubiri")
+  expect parse("\u{c}place Zubiri\r") == :place("Zubiri")
   expect parse("junction") == :junction("")
   expect parse("  side 360") == :side(0)
   expect parse("landmark 30 m, left, a cross, in stone")
