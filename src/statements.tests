@@ -47,3 +47,13 @@ test "a bad line is refused, with the reason" {
   bad = each(BadLine.all)
   expect parse(bad.line) fails Mistake { message: bad.message }
 }
+
+test "a climb, a side way or a landmark can't be lost in a name" {
+  line = each(
+    "walk 5 m, bearing 0, on the lane up 40 m",
+    "walk 5 m, bearing 0, on the lane, Down 40 m",
+    "walk 5 m, bearing 0, on the lane, landmark 2 m, left, a well",
+    "junction the cross, side 30",
+  )
+  expect parse(line) fails Mistake { .. }
+}
