@@ -135,3 +135,34 @@ test "however a line ends, the file is read as the same trail or refused at that
 
   expect found == read(file)
 }
+
+// Writes a figure after a name, in one of the ways that a volunteer might.
+fn run_on(edit rng: random.Rng, name: Str, keyword: Str, value: Str) -> Text {
+  before = sketches.pick<Text>(edit rng, [" ", ", ", ",", "; ", " - ", " (", " —", "\t", " # "])
+  capitalized = keyword[..1].upper_ascii() + keyword[1..]
+  word = sketches.pick<Text>(edit rng, [keyword, capitalized, keyword.upper_ascii()])
+  between = sketches.pick<Text>(edit rng, [" ", "", ": ", " ~", "="])
+  "{name}{before}{word}{between}{value}"
+}
+
+test "a figure that's written after a name is never taken for part of it" (seed: u64) {
+  var rng = random.new(seed)
+  (start, keyword, rest) = each(
+    ("walk", "up", " m"),
+    ("walk", "down", " m"),
+    ("walk", "bearing", ""),
+    ("walk", "landmark", " m, left, a cross"),
+    ("landmark", "landmark", " m, here, a gate"),
+    ("place", "side", ""),
+    ("junction", "side", ""),
+  )
+  var lines = sample.replace("junction", "junction the cross").lines().map(line => "{line.trim()}")
+  at = lines.find_where(line => line.starts_with(start)) else panic("the sample has every kind")
+  lines[at] = run_on(edit rng, lines[at], keyword, "{rng.below(360)}{rest}")
+  _ = read(lines.join("\n")) catch e {
+    expect e.line_number == at + 1 and e.message.contains(keyword)
+    return
+  }
+
+  panic("the figure in \"{lines[at]}\" was lost")
+}

@@ -23,7 +23,7 @@ pub data Detour { name: Text, from: Int, to: Int, hops: List<Hop> }
 
 pub data Sketch { spots: List<Spot>, main: List<Hop> = [], detours: List<Detour> = [] }
 
-fn pick<T: Copy>(edit rng: Rng, items: [T]) -> T { items[rng.below(items.size)] }
+pub fn pick<T: Copy>(edit rng: Rng, items: [T]) -> T { items[rng.below(items.size)] }
 
 // Most bends are slight or on the edge of a rule, since a uniform one would seldom be either.
 fn bent(edit rng: Rng, heading: Int) -> Int {

@@ -57,3 +57,10 @@ test "a climb, a side way or a landmark can't be lost in a name" {
   )
   expect parse(line) fails Mistake { .. }
 }
+
+test "a name can have those words in it, and numbers too" {
+  name = each("the riverside 2", "Upper 5", "Downs Road, N-135", "the side of km 12", "the way up")
+  expect parse("walk 5 m, bearing 0, on {name}") is some(:walk(walk)) and walk.way == name
+  expect parse("place {name}") == :place(name)
+  expect parse("landmark 0 m, here, a spring, down 20 m") is some(:landmark(_))
+}
