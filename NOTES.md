@@ -31,5 +31,7 @@
   of the route adds no card, and naming a stop or an alternative twice changes nothing.
 - No two junctions share a name, and no two alternatives do, ignoring case and spacing. On the command
   line accents can be left out too, unless they're what tells two names apart.
+- A name is refused if it seems to have swallowed a figure, which is a number after "up", "down",
+  "bearing" or "landmark" in a way's name, "side" in a junction's, or "landmark" in a landmark's.
 - Names are printed as written, in both directions. Distances are never rounded.
 - Only a file's first mistake is reported. Warnings don't change the exit code.

@@ -44,8 +44,8 @@ pub fn parse(line: Str) -> Statement? {
   (keyword, rest) = cut_at(text, ' ')
   match keyword {
     "trail" => :trail(parse_name(keyword, rest))
-    "place" => :place(parse_name(keyword, rest))
-    "junction" => :junction(rest)
+    "place" => :place(apart_from("side", parse_name(keyword, rest)))
+    "junction" => :junction(apart_from("side", rest))
     "side" => :side(parse_bearing(rest))
     "walk" => :walk(parse_walk(rest))
     "landmark" => :landmark(parse_landmark(rest))
@@ -118,16 +118,34 @@ fn parse_walk(text: Str) -> Walk {
   Walk { meters, climb: climb else 0, descent: descent else 0, leaving, arriving, way }
 }
 
-// A climb that was written after the name would otherwise be left out of the totals.
 fn parse_way(name: Str) -> Text {
-  for part in name.split(',').list()[1..] {
-    (word, value) = cut_at(part.trim(), ' ')
-    if word is "up" | "down" | "bearing" and value.get(0) is some('0'..='9') {
-      fail mistake("\"{part.trim()}\" has to come before \"on\"")
-    }
+  for keyword in ["up", "down", "bearing"] {
+    if has_figure(name, keyword) { fail mistake("\"{keyword}\" has to come before \"on\"") }
   }
 
+  apart_from("landmark", name)
+}
+
+// Returns the name, unless the kind of line that may follow it has been run into it.
+fn apart_from(keyword: Str, name: Str) -> Text {
+  if has_figure(name, keyword) { fail mistake("\"{keyword}\" has to begin a line of its own") }
   name
+}
+
+// A name takes the rest of its line, so a figure such as "up 40 m" that's written after it would be
+// lost. This says whether the name has the keyword and then a number, in any case or punctuation.
+fn has_figure(name: Str, keyword: Str) -> Bool {
+  words = unicode
+    .split_where(name, c => not (unicode.is_letter(c) or c.is_digit()))
+    .filter(word => not word.is_empty())
+    .map(word => word.lower_ascii())
+  for index, word in words {
+    rest = word.strip_prefix(keyword) else continue
+    next = if rest.is_empty() { words.get(index + 1)?.get(0) } else { rest.get(0) }
+    if next is some('0'..='9') { return true }
+  }
+
+  false
 }
 
 // Reads "300 m, left, the chapel".
@@ -142,5 +160,5 @@ fn parse_landmark(text: Str) -> Landmark {
     else => fail mistake("expected left, right or here, but found \"{position}\"")
   }
 
-  Landmark { name: parse_name("landmark", name), at, side }
+  Landmark { name: apart_from("landmark", parse_name("landmark", name)), at, side }
 }

@@ -38,7 +38,8 @@ table BadLine     | line: Str                               | message: Str {
   wide_bearing    | "walk 5 m, bearing 0 to 361"            | `expected a bearing from 0 to 360, but found "361"`
   repeated        | "walk 5 m, up 1 m, up 2 m"              | `"up" is given twice`
   detail          | "walk 5 m, climb 1 m"                   | `expected bearing, up, down or on, but found "climb 1 m"`
-  late_climb      | "walk 5 m, bearing 0, on N-135, up 2 m" | `"up 2 m" has to come before "on"`
+  late_climb      | "walk 5 m, bearing 0, on N-135, up 2 m" | `"up" has to come before "on"`
+  late_side       | "place A, side 30"                      | `"side" has to begin a line of its own`
   no_side         | "landmark 5 m, a cross"                 | `expected left, right or here, but found "a cross"`
   no_landmark     | "landmark 5 m, left"                    | `"landmark" needs a name`
 }
