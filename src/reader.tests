@@ -60,8 +60,10 @@ test "lines that don't make a main path are refused, with the line's number" {
     == "3: a landmark has to follow its walk"
   expect complaint("trail T;place A;walk;landmark 6 m, left, x")
     == "4: the landmark is at 6 m, but its walk is only 5 m long"
-  expect complaint(each("trail T;place A;walk;junction", "trail T;junction;walk;place A"))
+  expect complaint("trail T;place A;walk;junction")
     == "4: the main path has to begin and end at a place"
+  expect complaint(each("trail T;junction;walk;place A", "trail T;junction;walk;place A;oops"))
+    == "2: the main path has to begin and end at a place"
   expect complaint("trail T;place A;walk 9223372036854775807 m, bearing 0;junction;walk;")
     == "5: that's too far to add up"
 }
@@ -93,7 +95,7 @@ test "lines that don't make an alternative are refused" {
   expect complaint("{begun};from A;walk;to B;alternative x")
     == `9: there's already an alternative named "x"`
   expect complaint("{begun};from A;walk 5 m, bearing 90 to 0;to B")
-    == `8: "X" has the main path's own bearing at "A"`
+    == `7: "X" has the main path's own bearing at "A"`
   expect complaint("{begun};from A;walk 5 m, bearing 0 to 90;to B")
     == `8: "X" has the main path's own bearing at "B"`
 }
