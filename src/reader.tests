@@ -1,5 +1,5 @@
 import random
-import ./sketches
+import ./sketches { Sketch }
 
 const sample = """
   trail Test
@@ -167,4 +167,46 @@ test "a figure that's written after a name is never taken for part of it" (seed:
   }
 
   panic("the figure in \"{lines[at]}\" was lost")
+}
+
+type Slip =
+  | starts_at_junction
+  | reuses_name
+  | misplaces_landmark
+  | misspells_start
+  | leaves_along_main
+  | rejoins_along_main
+
+// Makes the slip in the file of a sketch that has one detour. Returns the first line that shows it.
+fn Slip.make(self, edit rng: random.Rng, sketch: Sketch, edit lines: List<Text>) -> Int {
+  from = lines.find_where(line => line.starts_with("from ")) else panic("there's a detour")
+  last_walk = lines.find_last_where(line => line.starts_with("walk ")) else panic("it has a walk")
+  detour = sketch.detours[0]
+  (at, line) = match self {
+    :starts_at_junction => (1, "junction P0")
+    :reuses_name => (last_walk + 1, "place P0")
+    :misplaces_landmark => (last_walk + 1, "landmark 99999 m, left, a well")
+    :misspells_start => (from, "from Nowhere")
+    :leaves_along_main => {
+      (from + 1, "walk 10000 m, bearing {sketches.pick(edit rng, sketch.main_exits(detour.from))}")
+    }
+    :rejoins_along_main => {
+      exit = sketches.pick(edit rng, sketch.main_exits(detour.to))
+      leaving = detour.hops[detour.hops.size - 1].leaving
+      lines[last_walk] = "walk 10000 m, bearing {leaving} to {(exit + 180) % 360}"
+      return lines.size - 1  // Until "to", the walk could have ended anywhere.
+    }
+  }
+
+  lines[at] = line
+  at
+}
+
+test "a mistake is reported at the first line that shows it, whatever follows" (seed: u64) {
+  var rng = random.new(seed)
+  sketch = sketches.generate(edit rng, main_legs: 4, detours: 1)
+  var lines = sketch.file().lines().map(line => "{line}")
+  at = each(Slip.all).make(edit rng, sketch, edit lines)
+  if rng.chance(0.5) { lines.insert(rng.between(at + 1, lines.size), "oops") }
+  expect complaint(lines.join("\n")).starts_with("{at + 1}: ")
 }

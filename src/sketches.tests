@@ -88,10 +88,16 @@ fn Sketch.add_sides(edit self, edit rng: Rng, hops: [Hop]) {
   }
 }
 
-// A file is refused if a detour parts from the main path on that path's own bearing.
-fn Sketch.is_main_bearing(self, id: Int, bearing: Int) -> Bool {
-  @main.get(id)?.leaving == bearing or @main.get(id - 1)?.arriving == (bearing + 180) % 360
+// The bearings on which the main path leaves a spot, in either direction.
+pub fn Sketch.main_exits(self, id: Int) -> List<Int> {
+  var exits = List<Int>()
+  if @main.get(id) is some(onward) { exits.push(onward.leaving) }
+  if @main.get(id - 1) is some(back) { exits.push((back.arriving + 180) % 360) }
+  exits
 }
+
+// A file is refused if a detour parts from the main path on that path's own bearing.
+fn Sketch.is_main_bearing(self, id: Int, bearing: Int) -> Bool { @main_exits(id).has(bearing) }
 
 fn Sketch.add_detour(edit self, edit rng: Rng) {
   name = "A{@detours.size}"
