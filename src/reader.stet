@@ -89,6 +89,7 @@ fn Reader.add_junction(edit self, junction: Junction) {
   }
 
   id = @junctions.size
+  if id == 0 { check_end_of_trail(junction) }
   if not junction.name.is_empty() {
     key = names.key(junction.name)
     if @ids_by_name.has(key) {
@@ -104,6 +105,7 @@ fn Reader.add_junction(edit self, junction: Junction) {
 
 fn Reader.start_walk(edit self, walk: Walk) {
   :at_junction(from) = @position else fail mistake("a walk has to follow a place or a junction")
+  if not @alternative.is_empty() and @legs.is_empty() { @check_parting(from, walk.leaving) }
   for meters in [walk.meters, walk.climb, walk.descent] {
     @all_meters = @all_meters.checked_add(meters) else fail mistake("that's too far to add up")
   }
@@ -171,7 +173,6 @@ fn Reader.rejoin_main_path(edit self, name: Str) {
 
   described = replace(edit @legs, [])
   from = described[0].from
-  @check_parting(from, described[0].leaving)
   @check_parting(to, compass.opposite(described[described.size - 1].arriving))
 
   // It may have been surveyed from either end.
@@ -208,11 +209,14 @@ fn Reader.end_path(edit self) {
 
   if @position is :walking(..) { fail mistake("the last walk has to end at a place") }
   if @legs.is_empty() { fail mistake("the main path needs at least one walk") }
-  if not (@junctions[0].is_place and @junctions[@legs.size].is_place) {
+  check_end_of_trail(@junctions[@legs.size])
+  @main = replace(edit @legs, [])
+}
+
+fn check_end_of_trail(junction: Junction) {
+  if not junction.is_place {
     fail mistake("the main path has to begin and end at a place")
   }
-
-  @main = replace(edit @legs, [])
 }
 
 fn Reader.trail(self) -> Trail {
