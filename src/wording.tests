@@ -15,3 +15,7 @@ test "every name that's printed is searched for each one-way word" {
 test "the words that are mirrored on the walk home get no warning" {
   expect warnings("walk 5 m, bearing 0, up 1 m, down 1 m\nlandmark 1 m, left, a well").is_empty()
 }
+
+test "the title is printed on the walk home, so it's searched too" {
+  expect warnings("trail Subida a O Cebreiro").map(warning => warning.line_number) == [1]
+}
