@@ -1,3 +1,9 @@
+import random
+import ./cards
+import ./itinerary { Choices }
+import ./reader
+import ./sketches
+
 test "every name that's printed is searched for each one-way word" {
   word = each(
     "left right up down uphill downhill climb ascent descent Izquierda DERECHA subida bajada".words()
@@ -18,4 +24,20 @@ test "the words that are mirrored on the walk home get no warning" {
 
 test "the title is printed on the walk home, so it's searched too" {
   expect warnings("trail Subida a O Cebreiro").map(warning => warning.line_number) == [1]
+}
+
+test "no one-way word gets from a file to the cards for the walk home unwarned" (seed: u64) {
+  var rng = random.new(seed)
+  lines = sketches.generate(edit rng, main_legs: 3, detours: 1).file().lines().map(line => "{line}")
+  for at in 0..lines.size {
+    var changed = copy lines
+    changed[at].add(" uphill")
+    text = changed.join("\n")
+    trail = reader.read(text) catch _ { continue }  // The line doesn't end in a name of its own.
+    via = if rng.chance(0.5) { trail.alternatives.map(each => each.name) } else { [] }
+    home = cards.write(trail, itinerary.plan(trail, Choices { via, is_reversed: true }))
+    if home.contains("uphill") {
+      expect warnings(text).map(each => each.line_number) == [at + 1]
+    }
+  }
 }
