@@ -26,9 +26,9 @@ pub fn warnings(text: Str) -> List<Warning> {
 
 fn printed_name(statement: Statement) -> Text? {
   match statement {
-    :place(name) | :junction(name) | :alternative(name) => name
+    :trail(name) | :place(name) | :junction(name) | :alternative(name) => name
     :walk(walk) => walk.way
     :landmark(landmark) => landmark.name
-    :trail(_) | :side(_) | :from(_) | :to(_) => none
+    :side(_) | :from(_) | :to(_) => none
   }
 }

@@ -9,7 +9,14 @@ test "every name that's printed is searched for each one-way word" {
     "left right up down uphill downhill climb ascent descent Izquierda DERECHA subida bajada".words()
       .list()
   )
-  start = each("place", "junction", "alternative", "walk 5 m, bearing 0, on", "landmark 5 m, here,")
+  start = each(
+    "trail",
+    "place",
+    "junction",
+    "alternative",
+    "walk 5 m, bearing 0, on",
+    "landmark 5 m, here,",
+  )
   expect warnings("# left\n\n{start} the {word} one") == [
     Warning {
       line_number: 3,
