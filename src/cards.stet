@@ -253,7 +253,17 @@ spec fn names_the_branch(rows: [Row], at: Int, move: Move) -> Bool {
   fork = move.fork else return true
   if move.turn == :straight and fork.to_left + fork.to_right == 1 { return true }
   row = rows.get(at) else return false
-  row.text.ends_with("take " + branch_of(fork) + ".")
+  count = signed_decimal(fork.to_left + fork.to_right + 1)
+  row.text
+    == "Of the " + count + " ways " + where_they_lie(move) + ", take " + branch_of(fork) + "."
+}
+
+spec fn where_they_lie(move: Move) -> [u8] {
+  match move.turn {
+    some(:bear(:left) | :turn(:left) | :sharp(:left)) => "on your left"
+    some(:bear(:right) | :turn(:right) | :sharp(:right)) => "on your right"
+    else => "ahead"
+  }
 }
 
 spec fn branch_of(fork: Fork) -> [u8] {

@@ -49,6 +49,11 @@ pub fn turn_between(arriving: Bearing, leaving: Bearing) -> Turn {
   claim (result == :straight) == is_nearly_straight(arriving, leaving)
   claim (result == :back) == ((leaving - arriving).abs() == 180)
 
+  spec degrees = min((leaving - arriving).abs(), 360 - (leaving - arriving).abs())
+  claim (result is :bear(_)) == (21 <= degrees <= 60)
+  claim (result is :turn(_)) == (61 <= degrees <= 120)
+  claim (result is :sharp(_)) == (121 <= degrees <= 179)
+
   // Nobody is sent the wrong way: right is clockwise, and left is counterclockwise.
   claim if result.side() == :right { 0 < (leaving - arriving).floor_mod(360) < 180 }
   claim if result.side() == :left { 0 < (arriving - leaving).floor_mod(360) < 180 }
