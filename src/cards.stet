@@ -44,6 +44,7 @@ fn rows_of(trail: Trail, steps: Day) -> List<Row> {
     tells_later_step(result, trail, steps[k], meters_in(steps[..k]))
   }
 
+  claim every k in 0..steps.size { tells_landmarks(result, steps[k], meters_in(steps[..k])) }
   claim result[result.size - 1].mark == meters_in(steps)
 
   var rows = List<Row>(), mark = 0
@@ -53,6 +54,8 @@ fn rows_of(trail: Trail, steps: Day) -> List<Row> {
     invariant every k in 1..index {
       tells_later_step(rows, trail, steps[k], meters_in(steps[..k]))
     }
+
+    invariant every k in 0..index { tells_landmarks(rows, steps[k], meters_in(steps[..k])) }
 
     totals = route.totals(step.map(move => move.leg))
     if index == 0 {
@@ -183,8 +186,13 @@ fn turn_words(turn: Turn, fork: Fork?) -> Text {
 
 // Lists what the walker passes during a step, so that they can tell that they're still on track.
 fn sights(trail: Trail, step: Step, start_mark: Int) -> List<Row> {
+  claim tells_landmarks(result, step, start_mark)
+
   var rows = List<Row>(), mark = start_mark
   for index, move in step {
+    invariant mark == start_mark + step[..index].sum(each => each.leg.meters)
+    invariant tells_landmarks(rows, step[..index], start_mark)
+
     if index > 0 and folded_junction(trail, move) is some(text) {
       rows.push(Row { mark, text: "  {text}" })
     }
@@ -289,5 +297,25 @@ spec fn tells_later_step(rows: [Row], trail: Trail, step: Step, mark: Int) -> Bo
     row.mark == mark
       and is_instruction(row.text, trail, move)
       and names_the_branch(rows, at + 1, move)
+  }
+}
+
+spec fn is_sighting(text: [u8], landmark: Landmark) -> Bool {
+  side: [u8] = match landmark.side {
+    some(:left) => " on your left"
+    some(:right) => " on your right"
+    none => ""
+  }
+
+  text == "  Pass " + landmark.name + side + "."
+}
+
+// Each landmark has a row with its side, at the distance that the walker has covered by then.
+spec fn tells_landmarks(rows: [Row], step: [Move], mark: Int) -> Bool {
+  every i, move in step, landmark in move.leg.landmarks {
+    any row in rows {
+      row.mark == mark + step[..i].sum(each => each.leg.meters) + landmark.at
+        and is_sighting(row.text, landmark)
+    }
   }
 }
