@@ -13,12 +13,30 @@ data Row { mark: Int?, text: Text }
 pub fn write(trail: Trail, itinerary: Itinerary) -> Text {
   claim every day in itinerary.days { result.contains(card(trail, day)) }
 
+  // Nobody sets out with another day's card: each has its own day's number.
+  claim if itinerary.days.size > 1 {
+    every i, day in itinerary.days {
+      result.contains(
+        "\nDay "
+          + signed_decimal(i + 1)
+          + " of "
+          + signed_decimal(itinerary.days.size)
+          + ": "
+          + card(trail, day)
+      )
+    }
+  }
+
+  claim if itinerary.days.size > 1 {
+    result.contains(" days, " + units.summary(route.totals(legs_of_all(itinerary.days))) + "\n")
+  }
+
   days = itinerary.days
   var text = "{trail.title}\n"
   if not itinerary.via.is_empty() { text.add("Via {itinerary.via.join("; ")}\n") }
   if days.size == 1 { return "{text}\n{card(trail, days[0])}" }
 
-  totals = route.totals(days.flat_map(day => legs_of(day)))
+  totals = route.totals(legs_of_all(days))
   text.add("{days.size} days, {units.summary(totals)}\n")
   for index, day in days {
     text.add("\nDay {index + 1} of {days.size}: {card(trail, day)}")
@@ -27,10 +45,23 @@ pub fn write(trail: Trail, itinerary: Itinerary) -> Text {
   text
 }
 
-fn legs_of(day: Day) -> List<Leg> { day.flat_map(step => step.map(move => move.leg)) }
+fn legs_of(day: Day) -> List<Leg> {
+  claim result == directions.moves_of(day).map(move => move.leg)
+
+  day.flat_map(step => step.map(move => move.leg))
+}
+
+fn legs_of_all(days: [Day]) -> List<Leg> {
+  claim result == directions.legs_in(days)
+
+  days.flat_map(day => legs_of(day))
+}
 
 fn card(trail: Trail, steps: Day) -> Text {
-  claim result.ends_with(lay_out(rows_of(trail, steps)))
+  // The day's own length, climb and descent stand above its rows.
+  claim result.ends_with(
+    "\n" + units.summary(route.totals(legs_of(steps))) + "\n\n" + lay_out(rows_of(trail, steps))
+  )
 
   legs = legs_of(steps)
   start = trail.name_of(legs[0].from)

@@ -11,8 +11,15 @@ pub fn distance(meters: Int) -> Text {
   "{number.trim_suffix(".")} km"
 }
 
+spec fn height(word: [u8], meters: Int) -> [u8] {
+  if meters > 0 { ", " + word + " " + signed_decimal(meters) + " m" } else { "" }
+}
+
 // As in "1.2 km, up 70 m, down 5 m".
 pub fn summary(totals: Totals) -> Text {
+  claim result
+    == distance(totals.meters) + height("up", totals.climb) + height("down", totals.descent)
+
   var text = distance(totals.meters)
   if totals.climb > 0 { text.add(", up {totals.climb} m") }
   if totals.descent > 0 { text.add(", down {totals.descent} m") }
