@@ -184,6 +184,17 @@ test "alternatives that overlap or don't exist are refused" with scenarios {
       `"Ridge" and "Chapel" can't both be chosen: the first bypasses Barrio, where the second begins`,
     )
     expect_failure("cards t --via Coast", 1, `no alternative is named "Coast"`)
+
+    bypass = "\nalternative Bypass\nfrom Aldea\nwalk 9 m, bearing 9\nto Dehesa"
+    write_file(
+      "t",
+      valley + bypass + "\nalternative Cut\nfrom Barrio\nwalk 9 m, bearing 9\nto Castro",
+    )
+    expect_failure(
+      "cards t --via cut --via bypass",
+      1,
+      `"Bypass" and "Cut" can't both be chosen: both replace the main path from Barrio to Castro`,
+    )
   })
 }
 
@@ -367,6 +378,22 @@ test "the command prints the model's cards, with its options in any order" (
     }
 
     expect ran == CommandResult { stdout: expected }
+  })
+}
+
+test "the longest trail that's accepted can be listed, and walked both ways" with scenarios {
+  text = """
+    trail T
+    place A
+      walk {Int.max_value() - 3} m, bearing 0, up 1 m, down 1 m
+        landmark {Int.max_value() - 3} m, left, a well
+    junction
+      walk 1 m, bearing 0
+    place B
+    """
+  with_trail(text, () => {
+    ran = run_command(each("list t", "cards t", "cards t -r"))
+    expect ran.exit_code == 0 and ran.stdout.contains("9223372036854775.805 km, up 1 m, down 1 m\n")
   })
 }
 

@@ -14,7 +14,7 @@ table other_side(side: Str) -> Str {
   else    => "here"
 }
 
-fn backward(hops: [Hop]) -> List<Hop> {
+pub fn backward(hops: [Hop]) -> List<Hop> {
   hops.reversed().map(hop => Hop {
     ..hop,
     from: hop.to,
@@ -123,9 +123,9 @@ fn heading(bearing: Int) -> Text {
   "{points[nearest else panic("there are eight")]} ({bearing}°)"
 }
 
-fn km(meters: Int) -> Text { (F64(meters) / 1000.0).to_fixed(3) }
+pub fn km(meters: Int) -> Text { (F64(meters) / 1000.0).to_fixed(3) }
 
-fn totals(hops: [Hop]) -> Text {
+pub fn totals(hops: [Hop]) -> Text {
   (meters, up, down) = (hops.sum(h => h.meters), hops.sum(h => h.up), hops.sum(h => h.down))
   var parts: List<Text> = [if meters < 1000 { "{meters} m" } else { "{F64(meters) / 1000.0} km" }]
   if up > 0 { parts.push("up {up} m") }

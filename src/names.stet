@@ -40,3 +40,9 @@ test "case, spacing and accents are forgiven, but a name is never guessed" {
   expect index.find("larrasoana") == 3
   expect index.find(each("rio", "", "Larra")) is none
 }
+
+test "an accent is the same however it's encoded, and any of them can be left out" {
+  expect key("Pen\u{303}a") == key("Peña")
+  index = Index(["Güeñes", "Sant Julià", "Puçol", "Avô"])
+  expect ["guenes", "sant julia", "pucol", "avo"].map(typed => index.find(typed)) == [0, 1, 2, 3]
+}

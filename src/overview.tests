@@ -15,3 +15,19 @@ test "list names just the alternatives that can't be walked together" (seed: u64
       == names.filter(other => model.walk_out(sketch, [name, other]) is none)
   }
 }
+
+test "list gives each place's distance, and each path's totals on the walk out" (seed: u64) {
+  var rng = random.new(seed)
+  sketch = sketches.generate(edit rng, main_legs: 8, detours: 3)
+  listed = write(reader.read(sketch.file()))
+  expect listed.contains("Main path: {model.totals(sketch.main)}\n")
+  for id, spot in sketch.spots[..sketch.main.size + 1] {
+    mark = model.km(sketch.main[..id].sum(hop => hop.meters))
+    expect spot.name.is_empty() or listed.contains(" {mark}  {spot.name}\n")
+  }
+
+  for detour in sketch.detours {
+    hops = if detour.from <= detour.to { detour.hops } else { model.backward(detour.hops) }
+    expect listed.contains("Alternative \"{detour.name}\": {model.totals(hops)}\n")
+  }
+}

@@ -66,6 +66,8 @@ test "lines that don't make a main path are refused, with the line's number" {
     == "2: the main path has to begin and end at a place"
   expect complaint("trail T;place A;walk 9223372036854775807 m, bearing 0;junction;walk;")
     == "5: that's too far to add up"
+  expect complaint("trail T;place A;walk 1 m, bearing 0, {each("up", "down")} {Int.max_value()} m")
+    == "3: that's too far to add up"
 }
 
 test "an alternative that's described from its far end is turned around" {

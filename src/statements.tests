@@ -49,6 +49,13 @@ test "a bad line is refused, with the reason" {
   expect parse(bad.line) fails Mistake { message: bad.message }
 }
 
+test "none of a walk's details can be given twice" {
+  (word, value) = each(("bearing", "5"), ("up", "5 m"), ("down", "5 m"))
+  expect parse("walk 5 m, bearing 0, up 1 m, down 1 m, {word} {value}") fails Mistake {
+    message: "\"{word}\" is given twice",
+  }
+}
+
 test "a climb, a side way or a landmark can't be lost in a name" {
   line = each(
     "walk 5 m, bearing 0, on the lane up 40 m",
