@@ -351,10 +351,11 @@ test "a stop has to be on the chosen route" with scenarios {
       1,
       `"Alto" isn't on your route: it's on the alternative "Ridge"`,
     )
+    (via, stop) = each(("Ridge", "Barrio"), ("Río", "Castro"))
     expect_failure(
-      "cards t --via Ridge --stop Barrio",
+      "cards t --via {via} --stop {stop}",
       1,
-      `"Barrio" isn't on your route: an alternative that you chose bypasses it`,
+      "\"{stop}\" isn't on your route: an alternative that you chose bypasses it",
     )
   })
 }
