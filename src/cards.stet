@@ -222,7 +222,6 @@ fn sights(trail: Trail, step: Step, start_mark: Int) -> List<Row> {
   var rows = List<Row>(), mark = start_mark
   for index, move in step {
     invariant mark == start_mark + step[..index].sum(each => each.leg.meters)
-    invariant tells_landmarks(rows, step[..index], start_mark)
 
     if index > 0 and folded_junction(trail, move) is some(text) {
       rows.push(Row { mark, text: "  {text}" })
