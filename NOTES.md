@@ -7,6 +7,17 @@
   still listed, under the folded step.
 - **Do alternatives that only meet at a junction overlap?** No, since they replace no common ground.
 - **Can an alternative branch off another one?** Not today: each begins and ends on the main path.
+- **May two alternatives leave a junction on the same bearing?** Today they may, since that's the only
+  way to describe a shared stretch. Both cards then give the same turn, and mention no fork where the
+  two part unless each has a junction there with a `side` line. They could be refused, or warned of.
+- **Is leaving a named road eventful, if the walker goes straight on?** Not today. If the N-135 swings
+  70° away and the trail goes ahead on a way with no name, the card says nothing there. It could say
+  "Leave the N-135".
+- **Should a slight turn count the ways that are almost straight on?** Not today. With ways at 19°, 21°
+  and 50°, the one at 21° is "the leftmost" of "the 2 ways on your right", though the walker may see
+  three. A "bear" could count every way within 60° of ahead.
+- **May a typed name have accents that the file's lacks?** Today it may, so "A Peña" finds "A Pena" if
+  no other name is like it. The card prints the name that was found. It could be refused.
 
 ## Rules that must always hold
 1. On the walk home, every left is a right and every climb is a descent.
@@ -34,4 +45,6 @@
 - A name is refused if it seems to have swallowed a figure, which is a number after "up", "down",
   "bearing" or "landmark" in a way's name, "side" in a junction's, or "landmark" in a landmark's.
 - Names are printed as written, in both directions. Distances are never rounded.
-- Only a file's first mistake is reported. Warnings don't change the exit code.
+- Only a file's first mistake is reported, at the first line that shows it.
+- `check` warns of a short list of whole words, such as "left" and "subida", in any name or the title.
+  It doesn't know "leftmost" or "izquierdo". Warnings don't change the exit code.

@@ -15,7 +15,8 @@ in either direction.
 - `check` looks for mistakes, and warns of names like "the left-hand gate" that only hold one way.
 
 The exit code is 1 for a mistake in the trail or a choice that's refused, 2 for a wrong command line
-or an unreadable file, and 3 if output was lost. The sample's bearings are made up: don't walk by it.
+or an unreadable file, 3 if output was lost, and 141 if a pipe's reader, such as `head`, stopped
+early. The sample's bearings are made up: don't walk by it.
 
 ## Describing a trail
 
@@ -79,17 +80,22 @@ Proved of the plan that the cards are made from:
   turn, and has each landmark at the same spot on the other side.
 - A day ends on first reaching each stop and at the end of the route, and nowhere else. No day is
   empty, so a stop where the route begins adds none.
-- A turn to the right is clockwise, one to the left is counterclockwise, and up to 20° is straight on.
-- A fork is found exactly when another of the junction's ways could be mistaken for yours, and those
-  ways are counted on each side. Every path in the trail is among the ways, chosen or not.
+- A turn to the right is clockwise, and one to the left is counterclockwise. It's called straight on,
+  "bear", "turn", "turn sharp" or "turn back" by the angles in NOTES.md.
+- A fork is found exactly when a way on another bearing is within 60° of ahead as you set out or go
+  straight on, or turns to the same side as you do. Those ways are counted on each side of yours.
+  Every path in the trail is among the ways, chosen or not.
 - A junction is folded away exactly when it's straight on, with no fork and no night's stop, and no
   chosen alternative begins or ends there.
 
 Proved of the cards' text:
-- Every day's card is in it.
+- Every day's card is in it, with that day's length, climb and descent. If there are several, each
+  has its own day's number, and the whole walk's totals are given too.
 - Each step after a card's first has a line with its distance, its junction and its turn.
 - A turn or a fork where you slept is on the morning's card, even if the way is straight on.
-- Each fork says "keep left" or "keep right", or names the branch to take, such as "the leftmost".
+- Each fork, even where the walk begins, says "keep left" or "keep right", or else how many ways
+  there are, on which side, and which to take.
+- Each landmark has a line with its distance and its side.
 
 Checked on every run: that the paths which were read join up, that each landmark lies along its
 walk, and that the alternatives are in order and end on the main path.
@@ -97,9 +103,10 @@ walk, and that the alternatives are in order and end on the main path.
 Only tested:
 - That the trail is what its file says, including its `side` lines, and which mistakes are refused.
 - Matching a typed name, and reading the command line.
-- Whether a turn is called "bear", "turn" or "turn sharp".
-- The rest of a card: the order of its lines, how figures are written, its totals, the heading on
-  leaving, the names of ways, the landmarks, and the words around a fork's branch.
+- The rest of the text: the order of cards and lines, that there are no others, how a distance is
+  written, each step's totals, the heading on leaving, and the names of ways, alternatives and
+  places other than at a turn.
+- That no file or choice makes it crash.
 - Printing, exit codes, the wording of refusals, `list` and `check`.
 
 The whole output of `cards` is compared with a plain model, src/model.tests, out and home, on
