@@ -1,12 +1,6 @@
 # Notes
 
 ## Open questions
-- **How much of a bend is a turn?** The spec doesn't say. Up to 20° counts as straight on.
-- **What is uneventful?** A junction where the walker goes straight on, no other way could be
-  mistaken for theirs, and no chosen alternative begins or ends. Its landmarks and villages are
-  still listed, under the folded step.
-- **Do alternatives that only meet at a junction overlap?** No, since they replace no common ground.
-- **Can an alternative branch off another one?** Not today: each begins and ends on the main path.
 - **May two alternatives leave a junction on the same bearing?** Today they may, since that's the only
   way to describe a shared stretch. Both cards then give the same turn, and mention no fork where the
   two part unless each has a junction there with a `side` line. They could be refused, or warned of.
@@ -16,8 +10,6 @@
 - **Should a slight turn count the ways that are almost straight on?** Not today. With ways at 19°, 21°
   and 50°, the one at 21° is "the leftmost" of "the 2 ways on your right", though the walker may see
   three. A "bear" could count every way within 60° of ahead.
-- **May a typed name have accents that the file's lacks?** Today it may, so "A Peña" finds "A Pena" if
-  no other name is like it. The card prints the name that was found. It could be refused.
 
 ## Rules that must always hold
 1. On the walk home, every left is a right and every climb is a descent.
@@ -28,20 +20,26 @@
 6. My cards cover the whole route, once and in order, and each day ends where I chose to sleep.
 
 ## Other rules
-- A change of heading is "bear" from 21° to 60°, "turn" up to 120°, "turn sharp" up to 179°, and
-  "turn back" at 180°.
+- A change of heading is straight on up to 20°, "bear" up to 60°, "turn" up to 120°, "turn sharp" up
+  to 179°, and "turn back" at 180°.
+- A junction is folded if the walker goes straight on, no other way could be mistaken for theirs,
+  they don't sleep there, and no chosen alternative begins or ends. Its landmarks and villages are
+  still listed, under the folded step.
 - Going straight on, any other way within 60° of straight ahead makes a fork. On a turn, any other
   way that turns to the same side by more than 20° does. Where the walk begins, "ahead" is along the
   walker's own way. A fork one way may be only a merge the other way, and is then folded.
 - Ways that leave a junction on the same bearing count as one. So an alternative that leaves or
   rejoins on the main path's own bearing is refused: it should end where the two really part.
+- Alternatives that only meet at a junction go together, since they replace no common ground.
+- No alternative branches off another: each begins and ends on the main path.
 - A side trip can't be chosen with an alternative that bypasses its junction. Side trips from one
   junction are walked in the file's order, and in the opposite order on the way home.
 - A stop is any named junction on the chosen route. The walker sleeps there on the first visit, so a
   side trip from it is walked the next morning, in either direction. Otherwise a stop at either end
   of the route adds no card, and naming a stop or an alternative twice changes nothing.
 - No two junctions share a name, and no two alternatives do, ignoring case and spacing. On the command
-  line accents can be left out too, unless they're what tells two names apart.
+  line accents can be left out too, unless they're what tells two names apart. They can be added as
+  well, so "A Peña" finds "A Pena" if no other name is like it. The card prints the name it found.
 - A name is refused if it seems to have swallowed a figure, which is a number after "up", "down",
   "bearing" or "landmark" in a way's name, "side" in a junction's, or "landmark" in a landmark's.
 - Names are printed as written, in both directions. Distances are never rounded.

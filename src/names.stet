@@ -46,3 +46,7 @@ test "an accent is the same however it's encoded, and any of them can be left ou
   index = Index(["Güeñes", "Sant Julià", "Puçol", "Avô"])
   expect ["guenes", "sant julia", "pucol", "avo"].map(typed => index.find(typed)) == [0, 1, 2, 3]
 }
+
+test "a typed name may have accents that the file's lacks" {
+  expect Index(["Sarria", "A Pena"]).find("A Peña") == 1
+}
