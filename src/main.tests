@@ -233,6 +233,70 @@ test "at a fork, the card says which way to take" with scenarios {
   })
 }
 
+test "the card says where to leave a named way, if there's another way to go" with scenarios {
+  text = """
+    trail Off the road
+    place Aldea
+      walk 600 m, bearing 0, up 20 m, on the N-135
+    junction
+      side 70
+      walk 400 m, bearing 5
+        landmark 100 m, left, a well
+    junction
+      walk 300 m, bearing 5, on Calle Mayor
+    place Borda
+      side 270
+      walk 200 m, bearing 10, down 15 m
+    junction
+      walk 500 m, bearing 10, on the lane
+    junction
+      walk 250 m, bearing 10
+    junction
+      side 100
+      walk 150 m, bearing 10
+    place Castro
+    """
+  with_trail(text, () => {
+    expect_output(
+      "cards t",
+      """
+        Off the road
+
+        Aldea to Castro
+        2.4 km, up 20 m, down 15 m
+
+             km
+          0.000  Leave Aldea heading north (0°) on the N-135.
+                 Walk 2.4 km, up 20 m, down 15 m.
+          0.600    Leave the N-135 and continue straight.
+          0.700    Pass a well on your left.
+          1.000    Continue on Calle Mayor.
+          1.300    Pass through Borda, leave Calle Mayor and continue straight.
+          1.500    Continue on the lane.
+          2.400  Arrive at Castro.
+        """,
+    )
+    expect_output(
+      "cards t --reverse",
+      """
+        Off the road
+
+        Castro to Aldea
+        2.4 km, up 15 m, down 20 m
+
+             km
+          0.000  Leave Castro heading south (190°).
+                 Walk 2.4 km, up 15 m, down 20 m.
+          0.400    Continue on the lane.
+          1.100    Pass through Borda and continue on Calle Mayor.
+          1.700    Pass a well on your right.
+          1.800    Continue on the N-135.
+          2.400  Arrive at Aldea.
+        """,
+    )
+  })
+}
+
 test "an alternative that wasn't chosen still makes a fork" with scenarios {
   with_trail(hill + "alternative X\nfrom Barrio\nwalk 9 m, bearing 50\nto the cross", () => {
     expect run_command("cards t").stdout.contains("1.000  At Barrio, keep left onto the track.\n")
