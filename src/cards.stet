@@ -76,6 +76,10 @@ fn rows_of(trail: Trail, steps: Day) -> List<Row> {
   }
 
   claim every k in 0..steps.size { tells_landmarks(result, steps[k], meters_in(steps[..k])) }
+  claim every k in 0..steps.size {
+    tells_ways_left(result, trail, steps[k], meters_in(steps[..k]))
+  }
+
   claim result[result.size - 1].mark == meters_in(steps)
 
   var rows = List<Row>(), mark = 0
@@ -87,6 +91,9 @@ fn rows_of(trail: Trail, steps: Day) -> List<Row> {
     }
 
     invariant every k in 0..index { tells_landmarks(rows, steps[k], meters_in(steps[..k])) }
+    invariant every k in 0..index {
+      tells_ways_left(rows, trail, steps[k], meters_in(steps[..k]))
+    }
 
     totals = route.totals(step.map(move => move.leg))
     if index == 0 {
@@ -218,6 +225,7 @@ fn turn_words(turn: Turn, fork: Fork?) -> Text {
 // Lists what the walker passes during a step, so that they can tell that they're still on track.
 fn sights(trail: Trail, step: Step, start_mark: Int) -> List<Row> {
   claim tells_landmarks(result, step, start_mark)
+  claim tells_ways_left(result, trail, step, start_mark)
 
   var rows = List<Row>(), mark = start_mark
   for index, move in step {
@@ -346,6 +354,38 @@ spec fn tells_landmarks(rows: [Row], step: [Move], mark: Int) -> Bool {
     any row in rows {
       row.mark == mark + step[..i].sum(each => each.leg.meters) + landmark.at
         and is_sighting(row.text, landmark)
+    }
+  }
+}
+
+// Says whether the walker has to leave a named way, at a junction that has another way to go.
+spec fn must_leave_way(trail: Trail, before: Leg, leg: Leg) -> Bool {
+  junction = trail.junctions.get(leg.from) else return false
+  before.way != "" and leg.way != before.way and any way in junction.ways.keys() {
+    way != leg.leaving and (way - before.arriving).abs() != 180
+  }
+}
+
+// The line names the way to take, or if that has no name, the way to leave.
+spec fn is_change_of_way(text: [u8], trail: Trail, before: Leg, leg: Leg) -> Bool {
+  junction = trail.junctions.get(leg.from) else return false
+  passing = "  Pass through " + junction.name
+  match (junction.is_place, leg.way == "") {
+    (false, false) => text == "  Continue on " + leg.way + "."
+    (false, true) => text == "  Leave " + before.way + " and continue straight."
+    (true, false) => text == passing + " and continue on " + leg.way + "."
+    (true, true) => text == passing + ", leave " + before.way + " and continue straight."
+  }
+}
+
+// Nobody follows a road past the folded junction where they should have left it.
+spec fn tells_ways_left(rows: [Row], trail: Trail, step: [Move], mark: Int) -> Bool {
+  every i in 1..step.size {
+    if must_leave_way(trail, step[i - 1].leg, step[i].leg) {
+      any row in rows {
+        row.mark == mark + step[..i].sum(each => each.leg.meters)
+          and is_change_of_way(row.text, trail, step[i - 1].leg, step[i].leg)
+      }
     }
   }
 }

@@ -134,7 +134,15 @@ pub fn totals(hops: [Hop]) -> Text {
 }
 
 // A hop, with what the walker finds at the junction where it begins.
-data Stage { hop: Hop, advice: Advice, has_come_in: Bool, is_new_way: Bool, is_new_path: Bool }
+data Stage {
+  hop: Hop,
+  advice: Advice,
+  has_come_in: Bool,
+  came_on: Text,  // The name of the way that they came in on, if it has one.
+  exit_count: Int,
+  is_new_way: Bool,
+  is_new_path: Bool,
+}
 
 fn name_of(sketch: Sketch, id: Int) -> Text {
   if sketch.spots[id].name == "" { "the junction" } else { sketch.spots[id].name }
@@ -177,15 +185,19 @@ fn card(sketch: Sketch, day: [Stage]) -> Text {
   for index, stage in day {
     (hop, spot, mark) = (stage.hop, sketch.spots[stage.hop.from], km(walked).pad_start(width))
     onward = stage.is_new_way and hop.way != ""
+    must_leave = stage.came_on != "" and hop.way == "" and stage.exit_count > 2
     if index == 0 or not stage.is_folded() {
       folded = day[index + 1..].find_where(next => not next.is_folded()) else day.size - index - 1
       text.add(opening(sketch, stage, index == 0, mark, gap))
       text.add("{gap}  Walk {totals(hops[index..index + 1 + folded])}.\n")
     } else if spot.is_place {
-      rest = if onward { " and continue on {hop.way}" } else { "" }
+      var rest = if onward { " and continue on {hop.way}" } else { "" }
+      if must_leave { rest = ", leave {stage.came_on} and continue straight" }
       text.add("{mark}    Pass through {spot.name}{rest}.\n")
     } else if onward {
       text.add("{mark}    Continue on {hop.way}.\n")
+    } else if must_leave {
+      text.add("{mark}    Leave {stage.came_on} and continue straight.\n")
     }
 
     for sight in in_order(hop.sights) {
@@ -218,6 +230,8 @@ pub fn cards(sketch: Sketch, wish: Wish) -> Text {
       hop,
       advice: advice(exits[hop.from], before?.arriving, hop.leaving),
       has_come_in: before is not none,
+      came_on: before?.way else "",
+      exit_count: exits[hop.from].size,
       is_new_way: hop.way != (before?.way else ""),
       is_new_path: hop.path != (before?.path else ""),
     })
