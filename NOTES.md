@@ -4,9 +4,9 @@
 - **May two alternatives leave a junction on the same bearing?** Today they may, since that's the only
   way to describe a shared stretch. Both cards then give the same turn, and mention no fork where the
   two part unless each has a junction there with a `side` line. They could be refused, or warned of.
-- **Is leaving a named road eventful, if the walker goes straight on?** Not today. If the N-135 swings
-  70° away and the trail goes ahead on a way with no name, the card says nothing there. It could say
-  "Leave the N-135".
+- **Should a junction that isn't folded name the way that's left, too?** Not today. A walker who sleeps
+  where the trail leaves the N-135, straight on, reads only "Leave Borda heading north (5°)". It could
+  add "off the N-135".
 - **Should a slight turn count the ways that are almost straight on?** Not today. With ways at 19°, 21°
   and 50°, the one at 21° is "the leftmost" of "the 2 ways on your right", though the walker may see
   three. A "bear" could count every way within 60° of ahead.
@@ -18,6 +18,8 @@
 4. I can't choose two alternatives that replace the same ground, and any others go together.
 5. My route has no gaps: it runs from one end of the trail to the other, by the alternatives I chose.
 6. My cards cover the whole route, once and in order, and each day ends where I chose to sleep.
+7. If I must leave a named way where there's another way to go, my card has a line there, in either
+   direction.
 
 ## Other rules
 - A change of heading is straight on up to 20°, "bear" up to 60°, "turn" up to 120°, "turn sharp" up
@@ -25,6 +27,9 @@
 - A junction is folded if the walker goes straight on, no other way could be mistaken for theirs,
   they don't sleep there, and no chosen alternative begins or ends. Its landmarks and villages are
   still listed, under the folded step.
+- A folded junction that leads onto another named way says "Continue on" it. One that leads from a
+  named way onto one with no name says "Leave the N-135 and continue straight", if it has any way out
+  besides the walker's and the one they came by. Alternatives count, chosen or not.
 - Going straight on, any other way within 60° of straight ahead makes a fork. On a turn, any other
   way that turns to the same side by more than 20° does. Where the walk begins, "ahead" is along the
   walker's own way. A fork one way may be only a merge the other way, and is then folded.

@@ -66,6 +66,9 @@ walk between each two junctions.
 | `landmark N m, left\|right\|here, NAME` | Something N m along the walk above. `here` is on the path itself, as a bridge is. |
 | `alternative NAME`, `from JUNCTION`, …, `to JUNCTION` | Walks and junctions that replace the main path between two of its junctions. Describe it from either end. If both ends are the same, it's a side trip. |
 
+A walk with no `on` is on a way with no name, and not on the way before it. So repeat `on the N-135`
+for each walk along that road, or the card may tell the walker to leave it.
+
 ## What's proved, and what's only tested
 
 The proofs are about `cards`, for any trail and any choices. They take the trail as it was read, and
@@ -96,6 +99,8 @@ Proved of the cards' text:
 - Each fork, even where the walk begins, says "keep left" or "keep right", or else how many ways
   there are, on which side, and which to take.
 - Each landmark has a line with its distance and its side.
+- A folded junction where you must leave a named way, and that has another way to go, has a line at
+  its distance. It names the way to take, or if that has no name, the way to leave.
 
 Checked on every run: that the paths which were read join up, that each landmark lies along its
 walk, and that the alternatives are in order and end on the main path.
@@ -105,7 +110,7 @@ Only tested:
 - Matching a typed name, and reading the command line.
 - The rest of the text: the order of cards and lines, that there are no others, how a distance is
   written, each step's totals, the heading on leaving, and the names of ways, alternatives and
-  places other than at a turn.
+  places other than at a turn or where you must leave a way.
 - That no file or choice makes it crash.
 - Printing, exit codes, the wording of refusals, `list` and `check`.
 

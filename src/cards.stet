@@ -231,7 +231,7 @@ fn sights(trail: Trail, step: Step, start_mark: Int) -> List<Row> {
   for index, move in step {
     invariant mark == start_mark + step[..index].sum(each => each.leg.meters)
 
-    if index > 0 and folded_junction(trail, move) is some(text) {
+    if index > 0 and folded_junction(trail, step[index - 1].leg, move.leg) is some(text) {
       rows.push(Row { mark, text: "  {text}" })
     }
 
@@ -245,14 +245,27 @@ fn sights(trail: Trail, step: Step, start_mark: Int) -> List<Row> {
   rows
 }
 
-fn folded_junction(trail: Trail, move: Move) -> Text? {
-  junction = trail.junctions[move.leg.from]
-  match (junction.is_place, move.changes_way and not move.leg.way.is_empty()) {
-    (true, true) => "Pass through {junction.name} and continue on {move.leg.way}."
-    (true, false) => "Pass through {junction.name}."
-    (false, true) => "Continue on {move.leg.way}."
-    (false, false) => none
+fn folded_junction(trail: Trail, before: Leg, leg: Leg) -> Text? {
+  junction = trail.junctions[leg.from]
+  if leg.way != before.way and not leg.way.is_empty() {
+    if junction.is_place {
+      return "Pass through {junction.name} and continue on {leg.way}."
+    }
+
+    return "Continue on {leg.way}."
   }
+
+  // The way ahead has no name, so the line names the one that the walker might stay on.
+  if leg.way != before.way and junction.has_other_way(before, leg) {
+    rest = "{before.way} and continue straight."
+    return if junction.is_place {
+      "Pass through {junction.name}, leave {rest}"
+    } else {
+      "Leave {rest}"
+    }
+  }
+
+  if junction.is_place { "Pass through {junction.name}." } else { none }
 }
 
 fn passing(landmark: Landmark) -> Text {

@@ -297,6 +297,32 @@ test "the card says where to leave a named way, if there's another way to go" wi
   })
 }
 
+test "an alternative is another way to go, and a night's stop isn't folded" with scenarios {
+  text = """
+    trail T
+    place A
+      walk 100 m, bearing 0, on the road
+    junction B
+      walk 100 m, bearing 0
+    place C
+      walk 100 m, bearing 0, on the lane
+    place D
+
+    alternative X
+    from B
+      walk 300 m, bearing 90 to 270
+    to C
+    """
+  with_trail(text, () => {
+    expect run_command("cards t").stdout
+      .contains("0.100    Leave the road and continue straight.\n")
+    expect run_command("cards t -r").stdout
+      .contains("0.100    Pass through C, leave the lane and continue straight.\n")
+    expect run_command("cards t --stop B").stdout
+      .contains("0.000  Leave B heading north (0°).\n         Walk 200 m.\n")
+  })
+}
+
 test "an alternative that wasn't chosen still makes a fork" with scenarios {
   with_trail(hill + "alternative X\nfrom Barrio\nwalk 9 m, bearing 50\nto the cross", () => {
     expect run_command("cards t").stdout.contains("1.000  At Barrio, keep left onto the track.\n")

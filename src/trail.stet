@@ -9,6 +9,11 @@ pub data Junction {
   ways: Set<Bearing> = Set(),  // The bearing of every way that leads away from the junction.
 }
 
+// Says whether there's a way out besides `onward` and the way back along `before`.
+pub fn Junction.has_other_way(self, before: Leg, onward: Leg) -> Bool {
+  @ways.any(way => way != onward.leaving and way != compass.opposite(before.arriving))
+}
+
 // Says whether the junctions at both ends of each leg count it among their ways.
 pub spec fn knows_the_ways(junctions: [Junction], legs: [Leg]) -> Bool {
   every leg in legs {
