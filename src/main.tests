@@ -233,6 +233,106 @@ test "at a fork, the card says which way to take" with scenarios {
   })
 }
 
+test "a bear is told apart from the ways that are straight on" with scenarios {
+  text = """
+    trail Slight turns
+    place Aldea
+      walk 100 m, bearing 0
+    junction the oak
+      side 15
+      walk 200 m, bearing 25 to 0
+    junction the cross
+      side 19
+      side 50
+      walk 300 m, bearing 21 to 0
+    junction the barn
+      side 20
+      side 21
+      walk 400 m, bearing 300 to 0
+    junction the ford
+      side 0
+      walk 500 m, bearing 61 to 0
+    junction the mill
+      side 339
+      side 90
+      walk 600 m, bearing 40
+    place Castro
+    """
+  with_trail(text, () => {
+    expect_output(
+      "cards t",
+      """
+        Slight turns
+
+        Aldea to Castro
+        2.1 km
+
+             km
+          0.000  Leave Aldea heading north (0°).
+                 Walk 100 m.
+          0.100  At the oak, bear right.
+                 Of the 2 ways ahead or on your right, take the rightmost.
+                 Walk 200 m.
+          0.300  At the cross, bear right.
+                 Of the 3 ways ahead or on your right, take the middle one.
+                 Walk 300 m.
+          0.600  At the barn, bear left.
+                 Of the 2 ways ahead or on your left, take the leftmost.
+                 Walk 400 m.
+          1.000  At the ford, turn right.
+                 Walk 500 m.
+          1.500  At the mill, bear right.
+                 Of the 2 ways on your right, take the leftmost.
+                 Walk 600 m.
+          2.100  Arrive at Castro.
+        """,
+    )
+  })
+}
+
+test "a bear on a morning's card is told apart from them too" with scenarios {
+  text = """
+    trail A night at the fork
+    place Aldea
+      walk 1000 m, bearing 0 to 330, up 30 m, on the lane
+    place Borda
+      walk 800 m, bearing 0, on the track
+    place Castro
+
+    alternative High way
+    from Aldea
+      walk 1500 m, bearing 90 to 355, up 80 m, down 50 m
+    to Borda
+    """
+  with_trail(text, () => {
+    expect_output(
+      "cards t --stop Borda --reverse",
+      """
+        A night at the fork
+        2 days, 1.8 km, down 30 m
+
+        Day 1 of 2: Castro to Borda
+        800 m
+
+             km
+          0.000  Leave Castro heading south (180°) on the track.
+                 Walk 800 m.
+          0.800  Arrive at Borda.
+
+        Day 2 of 2: Borda to Aldea
+        1 km, down 30 m
+
+             km
+          0.000  Leave Borda heading southeast (150°) on the lane.
+                 From the way you came in, bear left.
+                 Of the 2 ways ahead or on your left, take the leftmost.
+                 Walk 1 km, down 30 m.
+          1.000  Arrive at Aldea.
+        """,
+    )
+  })
+}
+
 test "the card says where to leave a named way, if there's another way to go" with scenarios {
   text = """
     trail Off the road
