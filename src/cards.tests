@@ -40,7 +40,7 @@ test "the trails that are compared with the model bring up every kind of line" {
     keep left|keep right|ways ahead|ways on your left|ways on your right|the leftmost|the rightmost
     the middle one|take number|came in, keep|came in, continue straight|came in, turn back
     onto the lane|to stay on|Continue on|and continue on|Pass through|on your left.|on your right.
-    Leave the lane and|, leave the lane and
+    Leave the lane and|, leave the lane and|ahead or on your left|ahead or on your right
     the main path again|This is the alternative|heading southwest|Via A|; A|3 days, |Day 2 of
     both replace|the first bypasses|that you chose bypasses it|it's on the alternative
     """

@@ -1,5 +1,5 @@
 // Says which way to take when the turn alone could mean more than one.
-import ./compass { Angle, Bearing, Turn, angle_between, turn_between }
+import ./compass { Angle, Bearing, Side, Turn, angle_between, turn_between }
 
 // How many ways could be mistaken for the walker's, to the left of it and to the right.
 pub data Fork { to_left: Size, to_right: Size }
@@ -42,6 +42,10 @@ pub spec fn is_true_fork(fork: Fork?, ways: [Bearing], arriving: Int, leaving: I
   to_left + to_right > 0 and found.to_left == to_left and found.to_right == to_right
 }
 
+spec fn is_ahead_or_toward(side: Side, arriving: Bearing, way: Bearing) -> Bool {
+  turn_between(arriving, way) == :straight or turn_between(arriving, way).side() == side
+}
+
 pub spec fn is_only_way_ahead(ways: [Bearing], arriving: Int, leaving: Int) -> Bool {
   every way in ways { way == leaving or 60 < (way - arriving).abs() < 300 }
 }
@@ -61,6 +65,12 @@ pub fn find(ways: [Bearing], arriving: Bearing, leaving: Bearing) -> Fork? {
     every way in ways {
       way == leaving or turn_between(arriving, way) != turn_between(arriving, leaving)
     }
+  }
+
+  // Nobody who's told to bear to one side sees more ways ahead or on that side than are counted.
+  claim if turn_between(arriving, leaving) is :bear(side) {
+    spec seen = ways.count(way => way != leaving and is_ahead_or_toward(side, arriving, way))
+    seen == if result is some(fork) { fork.to_left + fork.to_right } else { 0 }
   }
 
   prove every way: Bearing { angle_between(arriving, way) == offset(arriving, way) }

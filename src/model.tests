@@ -99,10 +99,15 @@ fn advice(exits: Set<Int>, came_in: Int?, leaving: Int) -> Advice {
   arriving = came_in else leaving
   own = swing(arriving, leaving)
   (turn, toward) = (turn_words(own), direction(own))
-  rivals = exits
-    .map(exit => swing(arriving, exit))
-    .filter(other => if toward == "ahead" { other.abs() <= 60 } else { direction(other) == toward })
-    .sorted()
+  swings = exits.map(exit => swing(arriving, exit))
+  also_ahead = swings.filter(other => turn.starts_with("bear") and direction(other) == "ahead")
+  alike = swings.filter(other => if toward == "ahead" {
+    other.abs() <= 60
+  } else {
+    direction(other) == toward
+  })
+
+  rivals = (alike + also_ahead).sorted()
   place = rivals.find(own) else panic("the walker's own way is among them")
   if rivals.size == 1 { return Advice { turn } }
   if rivals.size == 2 and toward == "ahead" and came_in is not none {
@@ -113,7 +118,8 @@ fn advice(exits: Set<Int>, came_in: Int?, leaving: Int) -> Advice {
   if rivals.size == 3 { which = "the middle one" }
   if place == 0 { which = "the leftmost" }
   if place == rivals.size - 1 { which = "the rightmost" }
-  lying = if toward == "ahead" { toward } else { "on your {toward}" }
+  var lying = if toward == "ahead" { toward } else { "on your {toward}" }
+  if not also_ahead.is_empty() { lying = "ahead or on your {toward}" }
   Advice { turn, branch: "Of the {rivals.size} ways {lying}, take {which}." }
 }
 
