@@ -7,9 +7,6 @@
 - **Should a junction that isn't folded name the way that's left, too?** Not today. A walker who sleeps
   where the trail leaves the N-135, straight on, reads only "Leave Borda heading north (5°)". It could
   add "off the N-135".
-- **Should a slight turn count the ways that are almost straight on?** Not today. With ways at 19°, 21°
-  and 50°, the one at 21° is "the leftmost" of "the 2 ways on your right", though the walker may see
-  three. A "bear" could count every way within 60° of ahead.
 
 ## Rules that must always hold
 1. On the walk home, every left is a right and every climb is a descent.
@@ -20,6 +17,8 @@
 6. My cards cover the whole route, once and in order, and each day ends where I chose to sleep.
 7. If I must leave a named way where there's another way to go, my card has a line there, in either
    direction.
+8. When my card says "bear", it tells my way apart from every way that's straight on or turns to the
+   same side.
 
 ## Other rules
 - A change of heading is straight on up to 20°, "bear" up to 60°, "turn" up to 120°, "turn sharp" up
@@ -33,6 +32,8 @@
 - Going straight on, any other way within 60° of straight ahead makes a fork. On a turn, any other
   way that turns to the same side by more than 20° does. Where the walk begins, "ahead" is along the
   walker's own way. A fork one way may be only a merge the other way, and is then folded.
+- A "bear" also counts every way within 20° of straight ahead, on either side. If there is one, the
+  card says that the ways are "ahead or on your right", or "ahead or on your left".
 - Ways that leave a junction on the same bearing count as one. So an alternative that leaves or
   rejoins on the main path's own bearing is refused: it should end where the two really part.
 - Alternatives that only meet at a junction go together, since they replace no common ground.

@@ -86,8 +86,8 @@ Proved of the plan that the cards are made from:
 - A turn to the right is clockwise, and one to the left is counterclockwise. It's called straight on,
   "bear", "turn", "turn sharp" or "turn back" by the angles in NOTES.md.
 - A fork is found exactly when a way on another bearing is within 60° of ahead as you set out or go
-  straight on, or turns to the same side as you do. Those ways are counted on each side of yours.
-  Every path in the trail is among the ways, chosen or not.
+  straight on, or turns to the same side as you do, or is straight on as you bear. Those ways are
+  counted on each side of yours. Every path in the trail is among the ways, chosen or not.
 - A junction is folded away exactly when it's straight on, with no fork and no night's stop, and no
   chosen alternative begins or ends there.
 
@@ -97,7 +97,7 @@ Proved of the cards' text:
 - Each step after a card's first has a line with its distance, its junction and its turn.
 - A turn or a fork where you slept is on the morning's card, even if the way is straight on.
 - Each fork, even where the walk begins, says "keep left" or "keep right", or else how many ways
-  there are, on which side, and which to take.
+  there are, whether they're ahead, on one side or both, and which to take.
 - Each landmark has a line with its distance and its side.
 - A folded junction where you must leave a named way, and that has another way to go, has a line at
   its distance. It names the way to take, or if that has no name, the way to leave.

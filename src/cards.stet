@@ -200,7 +200,12 @@ fn side_to_keep(turn: Turn?, fork: Fork) -> Side? {
 }
 
 fn which_way(turn: Turn?, fork: Fork) -> Text {
-  direction = if turn?.side() is some(side) { "on your {side.name}" } else { "ahead" }
+  direction = match turn?.side() {
+    some(side) if fork.includes_ahead => "ahead or on your {side.name}"
+    some(side) => "on your {side.name}"
+    none => "ahead"
+  }
+
   choice = match (fork.to_left, fork.to_right) {
     (0, _) => "the leftmost"
     (_, 0) => "the rightmost"
@@ -314,13 +319,14 @@ spec fn names_the_branch(rows: [Row], at: Int, move: Move) -> Bool {
   row = rows.get(at) else return false
   count = signed_decimal(fork.to_left + fork.to_right + 1)
   row.text
-    == "Of the " + count + " ways " + where_they_lie(move) + ", take " + branch_of(fork) + "."
+    == "Of the " + count + " ways " + where_they_lie(move, fork) + ", take " + branch_of(fork) + "."
 }
 
-spec fn where_they_lie(move: Move) -> [u8] {
+spec fn where_they_lie(move: Move, fork: Fork) -> [u8] {
+  ahead: [u8] = if fork.includes_ahead { "ahead or " } else { "" }
   match move.turn {
-    some(:bear(:left) | :turn(:left) | :sharp(:left)) => "on your left"
-    some(:bear(:right) | :turn(:right) | :sharp(:right)) => "on your right"
+    some(:bear(:left) | :turn(:left) | :sharp(:left)) => ahead + "on your left"
+    some(:bear(:right) | :turn(:right) | :sharp(:right)) => ahead + "on your right"
     else => "ahead"
   }
 }

@@ -2,13 +2,23 @@
 import ./compass { Angle, Bearing, Side, Turn, angle_between, turn_between }
 
 // How many ways could be mistaken for the walker's, to the left of it and to the right.
-pub data Fork { to_left: Size, to_right: Size }
+pub data Fork {
+  to_left: Size,
+  to_right: Size,
+  includes_ahead: Bool = false,  // The walker bears to one side, and one of these is straight on.
+}
 
 // A way that's at most this many degrees off the walker's heading looks like a way ahead.
 const max_ahead = 60
 
+// A bear is so slight that a way that's straight on could pass for it.
+fn is_ahead_of_bear(turn: Turn, angle: Angle) -> Bool {
+  turn is :bear(_) and angle.abs() <= compass.max_straight
+}
+
 // Says whether a walker who's told to make this turn would consider a way at this angle.
 fn is_candidate(turn: Turn, angle: Angle) -> Bool {
+  if is_ahead_of_bear(turn, angle) { return true }
   match turn.side() {
     some(:left) => angle < -compass.max_straight
     some(:right) => compass.max_straight < angle < 180
@@ -22,12 +32,13 @@ spec fn offset(arriving: Int, bearing: Int) -> Int {
 }
 
 // Going straight on, a walker could take any way within 60° of ahead for theirs. On a turn, they
-// could take any way that turns to the same side.
+// could take any way that turns to the same side, and on a bear, any that's straight on as well.
 spec fn could_mistake(way: Int, arriving: Int, leaving: Int) -> Bool {
   (other, taken) = (offset(arriving, way), offset(arriving, leaving))
   (taken.abs() <= 20 and other.abs() <= 60)
     or (taken < -20 and other < -20)
     or (20 < taken < 180 and 20 < other < 180)
+    or (20 < taken.abs() <= 60 and other.abs() <= 20)
 }
 
 // Says whether `fork` counts the ways that could be mistaken for the walker's, and is none just if
@@ -39,7 +50,11 @@ pub spec fn is_true_fork(fork: Fork?, ways: [Bearing], arriving: Int, leaving: I
   to_right =
     ways.count(way => could_mistake(way, arriving, leaving) and offset(arriving, way) > taken)
   found = fork else return to_left + to_right == 0
-  to_left + to_right > 0 and found.to_left == to_left and found.to_right == to_right
+  to_left + to_right > 0
+    and found.to_left == to_left
+    and found.to_right == to_right
+    and found.includes_ahead
+      == (20 < taken.abs() <= 60 and any way in ways { offset(arriving, way).abs() <= 20 })
 }
 
 spec fn is_ahead_or_toward(side: Side, arriving: Bearing, way: Bearing) -> Bool {
@@ -53,6 +68,26 @@ pub spec fn is_only_way_ahead(ways: [Bearing], arriving: Int, leaving: Int) -> B
 pub proof fn no_fork_leaves_one_way_ahead(ways: [Bearing], arriving: Bearing, leaving: Bearing) {
   claim if compass.is_nearly_straight(arriving, leaving) {
     is_true_fork(none, ways, arriving, leaving) == is_only_way_ahead(ways, arriving, leaving)
+  }
+}
+
+// Each other way that's ahead or on a bear's side is counted once, to its left or to its right.
+proof fn a_bear_counts_each_way(ways: [Bearing], arriving: Bearing, leaving: Bearing, side: Side) {
+  require turn_between(arriving, leaving) == :bear(side)
+
+  spec taken = offset(arriving, leaving)
+
+  claim ways.count(way => way != leaving and is_ahead_or_toward(side, arriving, way))
+    == ways.count(way => could_mistake(way, arriving, leaving) and offset(arriving, way) < taken)
+      + ways.count(way => could_mistake(way, arriving, leaving) and offset(arriving, way) > taken)
+
+  prove every way: Bearing {
+    is_ahead_or_toward(side, arriving, way) == could_mistake(way, arriving, leaving)
+  }
+
+  prove every way: Bearing { (way == leaving) == (offset(arriving, way) == taken) }
+  if ways.size > 0 {
+    a_bear_counts_each_way(ways[..ways.size - 1], arriving, leaving, side)
   }
 }
 
@@ -80,11 +115,13 @@ pub fn find(ways: [Bearing], arriving: Bearing, leaving: Bearing) -> Fork? {
   }
 
   turn = turn_between(arriving, leaving)
+  proof if turn is :bear(side) { a_bear_counts_each_way(ways, arriving, leaving, side) }
   taken = angle_between(arriving, leaving)
   angles = ways.map(way => angle_between(arriving, way))
   to_left = angles.count(angle => is_candidate(turn, angle) and angle < taken)
   to_right = angles.count(angle => is_candidate(turn, angle) and angle > taken)
-  if to_left + to_right == 0 { none } else { Fork { to_left, to_right } }
+  if to_left + to_right == 0 { return none }
+  Fork { to_left, to_right, includes_ahead: angles.any(angle => is_ahead_of_bear(turn, angle)) }
 }
 
 // A turn and a fork between them pick out one way, however many the junction has.

@@ -19,6 +19,14 @@ test "a turn counts the other ways on its side, but not the one that the walker 
   expect find(ways, 0, 181) == Fork { to_left: 0, to_right: 1 }
 }
 
+test "a bear counts the ways within 20 degrees of ahead too, and a wider turn doesn't" {
+  ways: List<Bearing> = [20, 60, 61, 180, 299, 300, 339, 340]
+  expect find(ways, 0, 60) == Fork { to_left: 2, to_right: 1, includes_ahead: true }
+  expect find(ways, 0, 300) == Fork { to_left: 1, to_right: 3, includes_ahead: true }
+  expect find(ways, 0, 61) == Fork { to_left: 1, to_right: 0 }
+  expect find([21, 180, 339], 0, each(21, 339)) is none
+}
+
 test "no two ways out of a junction get the same direction" (
   ways: Set<Bearing>,
   arriving: Bearing,
