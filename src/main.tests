@@ -642,6 +642,49 @@ test "check warns of names that only hold in one direction" with scenarios {
   })
 }
 
+test "check warns of alternatives that leave a junction on the same bearing" with scenarios {
+  text = """
+    trail Shared stretches
+    place Aldea
+      walk 1000 m, bearing 0
+    place Castro
+      walk 1000 m, bearing 0
+    place Dorna
+
+    alternative Chapel
+    from Castro
+      walk 300 m, bearing 270
+    place Ermita
+      walk 300 m, bearing 90
+    to Castro
+
+    alternative One
+    from Aldea
+      walk 1400 m, bearing 90 to 300
+    to Castro
+
+    alternative Two
+    from Aldea
+      walk 2400 m, bearing 90 to 300
+    to Dorna
+
+    alternative Three
+    from Dorna
+      walk 2600 m, bearing 121 to 270
+    to Aldea
+    """
+  with_trail(text, () => {
+    expect_output(
+      "check t",
+      """
+        line 21: warning: "One" and "Two" leave Aldea on the same bearing; mark where they part
+        line 28: warning: "One" and "Three" leave Aldea on the same bearing; mark where they part
+        The trail can be walked both ways, with 2 warnings.
+        """,
+    )
+  })
+}
+
 test "a file that's missing or wrong is reported, and nothing is printed" with scenarios {
   with_trail("trail T\nplace A\nwalk far\n", () => {
     expect_failure("cards t", 1, `t:3: expected whole meters, such as "1200 m", but found "far"`)
