@@ -685,6 +685,40 @@ test "check warns of alternatives that leave a junction on the same bearing" wit
   })
 }
 
+test "check warns at each end that an earlier alternative has too, in line order" (seed: u64)
+    with scenarios {
+  var rng = random.new(seed)
+  sketch = {
+    var crowded = sketches.generate(edit rng, main_legs: 3, detours: 6)
+    crowded.crowd_detours(edit rng)
+    crowded
+  }
+
+  // The file has one-way words too, and its ends are spelled unlike their junctions.
+  var lines = List<Text>(), expected = List<Text>(), ends = model.shared_ends(sketch).reversed()
+  for line in sketch.file().replace("the lane", "the left lane").lines() {
+    is_end = line.starts_with("from ") or line.starts_with("to ")
+    lines.push(if is_end { line.lower_ascii() } else { line })
+    if is_end and ends.pop() is some(some(message)) {
+      expected.push("line {lines.size}: warning: {message}\n")
+    }
+
+    if line.ends_with("the left lane") {
+      message = `"left" in "the left lane" won't change on the walk home`
+      expected.push("line {lines.size}: warning: {message}\n")
+    }
+
+    if line.starts_with("from ") {
+      lines.push(sketches.pick<Text>(edit rng, ["", "# A", "side 0"]))
+    }
+  }
+
+  count = expected.size.with_noun("warning", "warnings")
+  with_trail(lines.join("\n"), () => {
+    expect_output("check t", "{expected.join("")}The trail can be walked both ways, with {count}.")
+  })
+}
+
 test "a file that's missing or wrong is reported, and nothing is printed" with scenarios {
   with_trail("trail T\nplace A\nwalk far\n", () => {
     expect_failure("cards t", 1, `t:3: expected whole meters, such as "1200 m", but found "far"`)

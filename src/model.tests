@@ -260,3 +260,23 @@ pub fn cards(sketch: Sketch, wish: Wish) -> Text {
 
   text
 }
+
+// An end of a detour, with the bearing that a walker sets off along it on.
+data End { detour: Text, spot: Int, bearing: Int }
+
+// Returns what check has to say at each "from" and "to" line, in the file's order.
+pub fn shared_ends(sketch: Sketch) -> List<Text?> {
+  var ends = List<End>()
+  for detour in sketch.detours {
+    for hop in [detour.hops[0], backward(detour.hops)[0]] {
+      ends.push(End { detour: detour.name, spot: hop.from, bearing: hop.leaving })
+    }
+  }
+
+  List.filled_by(ends.size, index => {
+    (own, earlier) = (ends[index], ends[..index / 2 * 2])
+    first = try earlier.first_where(end => end.spot == own.spot and end.bearing == own.bearing)
+    both = "\"{first.detour}\" and \"{own.detour}\""
+    some("{both} leave {name_of(sketch, own.spot)} on the same bearing; mark where they part")
+  })
+}

@@ -138,6 +138,18 @@ pub fn generate(edit rng: Rng, main_legs: Int, detours: Int) -> Sketch {
   sketch
 }
 
+// Turns the detours' ends onto a few bearings, so that many of them leave a spot together.
+pub fn Sketch.crowd_detours(edit self, edit rng: Rng) {
+  for index in 0..@detours.size {
+    bearings: List<Int> = [0, 1, 180, 181]
+    at_start = bearings.filter(each => not @is_main_bearing(@detours[index].from, each))
+    at_end = bearings.filter(each => not @is_main_bearing(@detours[index].to, each))
+    edit hops = @detours[index].hops
+    hops[0].leaving = pick(edit rng, at_start)
+    hops[hops.size - 1].arriving = (pick(edit rng, at_end) + 180) % 360
+  }
+}
+
 fn Spot.lines(self) -> Text {
   keyword = if @is_place { "place" } else { "junction" }
   "{keyword} {@name}\n" + @sides.map(side => "side {side}\n").join("")
