@@ -1,9 +1,6 @@
 # Notes
 
 ## Open questions
-- **May two alternatives leave a junction on the same bearing?** Today they may, since that's the only
-  way to describe a shared stretch. Both cards then give the same turn, and mention no fork where the
-  two part unless each has a junction there with a `side` line. They could be refused, or warned of.
 - **Should a junction that isn't folded name the way that's left, too?** Not today. A walker who sleeps
   where the trail leaves the N-135, straight on, reads only "Leave Borda heading north (5°)". It could
   add "off the N-135".
@@ -36,6 +33,10 @@
   card says that the ways are "ahead or on your right", or "ahead or on your left".
 - Ways that leave a junction on the same bearing count as one. So an alternative that leaves or
   rejoins on the main path's own bearing is refused: it should end where the two really part.
+- Two alternatives may leave a junction on the same bearing. `check` warns once at each `from` or `to`
+  line whose junction and bearing an earlier alternative has too, and names the first such one. At a
+  `to`, the bearing is the one you'd set off on to walk it backward. A side trip doesn't share with
+  itself. The junction is spelled as on its own `place` or `junction` line.
 - Alternatives that only meet at a junction go together, since they replace no common ground.
 - No alternative branches off another: each begins and ends on the main path.
 - A side trip can't be chosen with an alternative that bypasses its junction. Side trips from one
@@ -51,4 +52,5 @@
 - Names are printed as written, in both directions. Distances are never rounded.
 - Only a file's first mistake is reported, at the first line that shows it.
 - `check` warns of a short list of whole words, such as "left" and "subida", in any name or the title.
-  It doesn't know "leftmost" or "izquierdo". Warnings don't change the exit code.
+  It doesn't know "leftmost" or "izquierdo".
+- All warnings come in line order, are counted together, and don't change the exit code.

@@ -12,7 +12,8 @@ in either direction.
 
 - `list` shows the places and the alternatives, and which of those can't be chosen together.
 - `cards` prints a card for each day. Repeat `--via` and `--stop` as often as you like, in any order.
-- `check` looks for mistakes, and warns of names like "the left-hand gate" that only hold one way.
+- `check` looks for mistakes, and warns of names like "the left-hand gate" that only hold one way. It
+  also warns of two alternatives that leave a junction on the same bearing.
 
 The exit code is 1 for a mistake in the trail or a choice that's refused, 2 for a wrong command line
 or an unreadable file, 3 if output was lost, and 141 if a pipe's reader, such as `head`, stopped
@@ -69,6 +70,11 @@ walk between each two junctions.
 A walk with no `on` is on a way with no name, and not on the way before it. So repeat `on the N-135`
 for each walk along that road, or the card may tell the walker to leave it.
 
+If two alternatives share a stretch, describe it in both, and mark where they part: give each a
+`junction` there, with a `side` line for the bearing that the other leaves on. Leave those junctions
+unnamed, or name them differently. `check` can't tell that they're one spot, so its warning stays
+even then.
+
 ## What's proved, and what's only tested
 
 The proofs are about `cards`, for any trail and any choices. They take the trail as it was read, and
@@ -115,4 +121,5 @@ Only tested:
 - Printing, exit codes, the wording of refusals, `list` and `check`.
 
 The whole output of `cards` is compared with a plain model, src/model.tests, out and home, on
-generated trails that have every kind of line. test/large.sh runs a trail of 100,000 legs.
+generated trails that have every kind of line. So are `check`'s warnings of shared stretches.
+test/large.sh runs a trail of 100,000 legs.

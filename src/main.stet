@@ -5,7 +5,9 @@ import system
 import ./cards
 import ./itinerary { Choices }
 import ./overview
+import ./partings
 import ./reader
+import ./statements
 import ./trail { Trail }
 import ./wording
 
@@ -48,7 +50,9 @@ fn load(file: cli.File) -> Trail { parse(file, read(file)) }
 fn check_file(file: cli.File) -> Text {
   text = read(file)
   _ = parse(file, text)
-  warnings = wording.warnings(text) catch _ { panic("every line has already been parsed") }
+  parsed = statements.parse_lines(text) catch _ { panic("every line has already been parsed") }
+  var warnings = wording.warnings(parsed) + partings.warnings(parsed)
+  warnings.sort_by(each => each.line_number)
   lines = warnings.map(each => "line {each.line_number}: warning: {each.message}\n")
   "{lines.join("")}The trail can be walked both ways, with {warnings.size.with_noun("warning", "warnings")}.\n"
 }

@@ -685,6 +685,42 @@ test "check warns of alternatives that leave a junction on the same bearing" wit
   })
 }
 
+test "a parting that's marked is on both cards, and check still warns" with scenarios {
+  text = """
+    trail T
+    place Aldea
+      walk 1000 m, bearing 0
+    place Castro
+
+    alternative One
+    from Aldea
+      walk 300 m, bearing 90
+    junction
+      side 110
+      walk 1100 m, bearing 70 to 300
+    to Castro
+
+    alternative Two
+    from Aldea
+      walk 300 m, bearing 90
+    junction
+      side 70
+      walk 1500 m, bearing 110 to 270
+    to Castro
+    """
+  with_trail(text, () => {
+    expect run_command("cards t --via One").stdout.contains("0.300  At the junction, keep left.\n")
+    expect run_command("cards t --via Two").stdout.contains("0.300  At the junction, keep right.\n")
+    expect_output(
+      "check t",
+      """
+        line 15: warning: "One" and "Two" leave Aldea on the same bearing; mark where they part
+        The trail can be walked both ways, with 1 warning.
+        """,
+    )
+  })
+}
+
 test "check warns at each end that an earlier alternative has too, in line order" (seed: u64)
     with scenarios {
   var rng = random.new(seed)

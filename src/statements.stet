@@ -56,6 +56,8 @@ pub fn parse(line: Str) -> Statement? {
   }
 }
 
+pub fn parse_lines(text: Str) -> List<Statement?> { text.lines().map(line => parse(line)) }
+
 fn is_line_break(c: Char) -> Bool { c is '\u{a}'..='\u{d}' | '\u{85}' | '\u{2028}' | '\u{2029}' }
 
 // Returns the text before and after the first separator, trimmed.

@@ -10,10 +10,10 @@ const one_way_words: List<Text> = [
   "izquierda", "derecha", "subida", "bajada",
 ]
 
-pub fn warnings(text: Str) -> List<Warning> {
+pub fn warnings(lines: [Statement?]) -> List<Warning> {
   var found = List<Warning>()
-  for index, line in text.lines() {
-    statement = statements.parse(line) else continue
+  for index, line in lines {
+    statement = line else continue
     name = printed_name(statement) else continue
     words = unicode.split_where(name, c => not unicode.is_letter(c))
     word = words.first_where(each => one_way_words.has(unicode.lower(each))) else continue

@@ -4,6 +4,8 @@ import ./itinerary { Choices }
 import ./reader
 import ./sketches
 
+fn warnings_in(text: Str) -> List<Warning> { warnings(statements.parse_lines(text)) }
+
 test "every name that's printed is searched for each one-way word" {
   word = each(
     "left right up down uphill downhill climb ascent descent Izquierda DERECHA subida bajada".words()
@@ -17,7 +19,7 @@ test "every name that's printed is searched for each one-way word" {
     "walk 5 m, bearing 0, on",
     "landmark 5 m, here,",
   )
-  expect warnings("# left\n\n{start} the {word} one") == [
+  expect warnings_in("# left\n\n{start} the {word} one") == [
     Warning {
       line_number: 3,
       message: "\"{word}\" in \"the {word} one\" won't change on the walk home",
@@ -26,11 +28,11 @@ test "every name that's printed is searched for each one-way word" {
 }
 
 test "the words that are mirrored on the walk home get no warning" {
-  expect warnings("walk 5 m, bearing 0, up 1 m, down 1 m\nlandmark 1 m, left, a well").is_empty()
+  expect warnings_in("walk 5 m, bearing 0, up 1 m, down 1 m\nlandmark 1 m, left, a well").is_empty()
 }
 
 test "the title is printed on the walk home, so it's searched too" {
-  expect warnings("trail Subida a O Cebreiro").map(warning => warning.line_number) == [1]
+  expect warnings_in("trail Subida a O Cebreiro").map(warning => warning.line_number) == [1]
 }
 
 test "no one-way word gets from a file to the cards for the walk home unwarned" (seed: u64) {
@@ -44,7 +46,7 @@ test "no one-way word gets from a file to the cards for the walk home unwarned" 
     via = if rng.chance(0.5) { trail.alternatives.map(each => each.name) } else { [] }
     home = cards.write(trail, itinerary.plan(trail, Choices { via, is_reversed: true }))
     if home.contains("uphill") {
-      expect warnings(text).map(each => each.line_number) == [at + 1]
+      expect warnings_in(text).map(each => each.line_number) == [at + 1]
     }
   }
 }

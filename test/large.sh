@@ -27,3 +27,11 @@ grep -qxF '1001 days, 10595 km, up 95000 m, down 285000 m' home
 test "$(grep -c 'cairn on your left' out)" = 95000
 test "$(grep -c 'cairn on your right' home)" = 95000
 test "$(grep -cE '(bear|turn|sharp) left' out)" = "$(grep -cE '(bear|turn|sharp) right' home)"
+
+# Another 10,000 alternatives share both ends with the first.
+awk 'BEGIN {
+  for (i = 0; i < 10000; i++) print "alternative B" i "\nfrom P0\nwalk 900 m, bearing 5\nto P5"
+}' >> large.trail
+"$PROGRAM" check large.trail > warnings
+test "$(grep -c '"A0" and "B[0-9]*" leave P[05] on the same bearing' warnings)" = 20000
+grep -qF 'with 20,000 warnings' warnings
