@@ -642,6 +642,30 @@ test "check warns of names that only hold in one direction" with scenarios {
   })
 }
 
+test "check knows leftmost, rightmost, izquierdo and derecho" with scenarios {
+  text = """
+    trail Words
+    place Aldea
+      walk 500 m, bearing 0, on the leftmost track
+        landmark 100 m, right, el pilar Derecho
+    junction the rightmost gate
+      walk 500 m, bearing 0, on el ramal izquierdo
+    place Castro
+    """
+  with_trail(text, () => {
+    expect_output(
+      "check t",
+      """
+        line 3: warning: "leftmost" in "the leftmost track" won't change on the walk home
+        line 4: warning: "Derecho" in "el pilar Derecho" won't change on the walk home
+        line 5: warning: "rightmost" in "the rightmost gate" won't change on the walk home
+        line 6: warning: "izquierdo" in "el ramal izquierdo" won't change on the walk home
+        The trail can be walked both ways, with 4 warnings.
+        """,
+    )
+  })
+}
+
 test "check warns of alternatives that leave a junction on the same bearing" with scenarios {
   text = """
     trail Shared stretches
