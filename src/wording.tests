@@ -50,3 +50,14 @@ test "no one-way word gets from a file to the cards for the walk home unwarned" 
     }
   }
 }
+
+test "any word that the cards use for a side gets a warning in a name" (seed: u64) {
+  var rng = random.new(seed)
+  trail = reader.read(sketches.generate(edit rng, main_legs: 8, detours: 2).file())
+  printed = cards.write(trail, itinerary.plan(trail, Choices {}))
+  for word in printed.split_in(ascii_set(" ,.\n")) {
+    if word.contains("left") or word.contains("right") {
+      expect warnings_in("junction the {word} gate").size == 1
+    }
+  }
+}
