@@ -51,6 +51,6 @@
   "bearing" or "landmark" in a way's name, "side" in a junction's, or "landmark" in a landmark's.
 - Names are printed as written, in both directions. Distances are never rounded.
 - Only a file's first mistake is reported, at the first line that shows it.
-- `check` warns of a short list of whole words, such as "left" and "subida", in any name or the title.
-  It doesn't know "leftmost" or "izquierdo".
+- `check` warns of a short list of whole words, such as "left", "leftmost", "izquierdo" and "subida",
+  in any name or the title.
 - All warnings come in line order, are counted together, and don't change the exit code.

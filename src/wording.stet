@@ -6,8 +6,8 @@ import ./statements { Statement }
 pub data Warning { line_number: Int, message: Text }
 
 const one_way_words: List<Text> = [
-  "left", "right", "up", "down", "uphill", "downhill", "climb", "ascent", "descent",
-  "izquierda", "derecha", "subida", "bajada",
+  "left", "right", "leftmost", "rightmost", "up", "down", "uphill", "downhill", "climb", "ascent",
+  "descent", "izquierda", "izquierdo", "derecha", "derecho", "subida", "bajada",
 ]
 
 pub fn warnings(lines: [Statement?]) -> List<Warning> {
