@@ -43,6 +43,7 @@ expect_text err 'no such file or folder'
 if [ -c /dev/full ]; then
   expect_exit 3 sh -c '"$0" cards short.trail > /dev/full' "$PROGRAM"
   expect_text err 'the output is incomplete'
+  expect_exit 3 sh -c '"$0" --help > /dev/full' "$PROGRAM"
 fi
 
 expect_exit 0 "$PROGRAM" --help
