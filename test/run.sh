@@ -39,12 +39,24 @@ expect_text out '1.2 km, down 20 m'
 expect_exit 2 "$PROGRAM" cards missing
 expect_text err 'no such file or folder'
 
-# A full disk mustn't pass for a complete set of cards.
-if [ -c /dev/full ]; then
-  expect_exit 3 sh -c '"$0" cards short.trail > /dev/full' "$PROGRAM"
-  expect_text err 'the output is incomplete'
-  expect_exit 3 sh -c '"$0" --help > /dev/full' "$PROGRAM"
-fi
-
 expect_exit 0 "$PROGRAM" --help
 expect_text out usage
+
+# A full disk mustn't pass for complete output, from any command that the help lists or its own help.
+commands=$(awk '$2 == "FILE" { print $1 }' out)
+expect_text out 'cards FILE'
+
+expect_lost_output() {
+  expect_exit 3 sh -c '"$@" > /dev/full' sh "$PROGRAM" "$@"
+  expect_text err 'the output is incomplete'
+}
+
+if [ -c /dev/full ]; then
+  for command in $commands; do
+    expect_lost_output "$command" short.trail
+    expect_lost_output "$command" --help
+    expect_lost_output help "$command"
+  done
+
+  for request in --help -h help; do expect_lost_output "$request"; done
+fi
