@@ -75,23 +75,34 @@ fn write_cards(trail: Trail, options: CardOptions) -> Text {
   cards.write(trail, planned)
 }
 
-fn run(command: Command) {
-  output = match command {
+fn output_of(command: Command) -> Text {
+  match command {
     :cards(file, options) => write_cards(load(file), options)
     :list(file) => overview.write(load(file))
     :check(file) => check_file(file)
   }
+}
 
+fn print(output: Str) {
   io.with_stdout(add => add(output)) catch e {
     fail Failure { exit_code: output_lost, message: "the output is incomplete: {e.text()}" }
   }
 }
 
-fn main() -> u8 {
-  command = cli.read<Command>("bothways") catch e { return cli.report(e) }
-  run(command) catch failure {
-    return io.report(failure.exit_code, "bothways: {system.unquoted_line(failure.message)}")
+fn run() -> u8 {
+  // The help is printed here, since cli would exit with a code of its own if it was lost.
+  command = cli.read<Command>("bothways", prints_help: false) catch e {
+    if e.reason is not :help { return cli.report(e) }
+    print(e.help.map(line => "{line}\n").join(""))
+    return 0
   }
 
+  print(output_of(command))
   0
+}
+
+fn main() -> u8 {
+  run() catch failure {
+    io.report(failure.exit_code, "bothways: {system.unquoted_line(failure.message)}")
+  }
 }

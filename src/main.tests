@@ -790,7 +790,7 @@ test "a file that's missing or wrong is reported, and nothing is printed" with s
 
 test "a reader that goes away ends the tool with 141" with scenarios {
   with_trail(hill, () => {
-    process = start_command("cards t")
+    process = start_command(each("cards t", "--help"))
     process.close_output()
     expect process.wait_for_exit(1m) == 141
   })
