@@ -81,11 +81,6 @@ proof fn a_bear_counts_each_way(ways: [Bearing], arriving: Bearing, leaving: Bea
     == ways.count(way => could_mistake(way, arriving, leaving) and offset(arriving, way) < taken)
       + ways.count(way => could_mistake(way, arriving, leaving) and offset(arriving, way) > taken)
 
-  prove every way: Bearing {
-    is_ahead_or_toward(side, arriving, way) == could_mistake(way, arriving, leaving)
-  }
-
-  prove every way: Bearing { (way == leaving) == (offset(arriving, way) == taken) }
   if ways.size > 0 {
     a_bear_counts_each_way(ways[..ways.size - 1], arriving, leaving, side)
   }
