@@ -116,7 +116,8 @@ Only tested:
 - Matching a typed name, and reading the command line.
 - The rest of the text: the order of cards and lines, that there are no others, how a distance is
   written, each step's totals, the heading on leaving, and the names of ways, alternatives and
-  places other than at a turn or where you must leave a way.
+  places, except where the list above has them. That includes the line for leaving a named way
+  straight on after a night's stop, which is the morning's "Leave …" line.
 - That no file or choice makes it crash.
 - Printing, exit codes, the wording of refusals, `list` and `check`.
 
