@@ -1,21 +1,25 @@
 # Notes
 
 ## Open questions
-- **Should a junction that isn't folded name the way that's left, too?** Not today. A walker who sleeps
-  where the trail leaves the N-135, straight on, reads only "Leave Borda heading north (5°)". It could
-  add "off the N-135".
+None.
 
 ## Rules that must always hold
 1. On the walk home, every left is a right and every climb is a descent.
 2. The walk home is exactly as long as the walk out, to the meter.
 3. A junction where I must turn is always on my card, even if I sleep there.
-4. I can't choose two alternatives that replace the same ground, and any others go together.
-5. My route has no gaps: it runs from one end of the trail to the other, by the alternatives I chose.
-6. My cards cover the whole route, once and in order, and each day ends where I chose to sleep.
+4. I can't choose two alternatives that replace the same ground, and any others go together, so long
+   as my section has some of each.
+5. My section has no gaps: it runs from one of its ends to the other, by the alternatives I chose.
+   Unless I name them, those are the trail's own ends.
+6. My cards cover my whole section, once and in order. A day ends at each stop of mine, at each night
+   that `--max-day` adds and at the section's end, and nowhere else.
 7. If I must leave a named way where there's another way to go, my card has a line there, in either
    direction.
 8. When my card says "bear", it tells my way apart from every way that's straight on or turns to the
    same side.
+9. With `--max-day`, no day is longer than my limit, and every night is at a bed or at a stop of mine.
+10. I'm refused for lack of beds only if no plan fits, and no plan that fits has fewer days than mine.
+11. Walking my section home, with its ends swapped, retraces exactly the same ground.
 
 ## Other rules
 - A change of heading is straight on up to 20°, "bear" up to 60°, "turn" up to 120°, "turn sharp" up
@@ -26,6 +30,8 @@
 - A folded junction that leads onto another named way says "Continue on" it. One that leads from a
   named way onto one with no name says "Leave the N-135 and continue straight", if it has any way out
   besides the walker's and the one they came by. Alternatives count, chosen or not.
+- A junction that isn't folded doesn't name the way that's left. So after a night where the trail
+  leaves the N-135, straight on, the card says only "Leave Borda heading north (5°)".
 - Going straight on, any other way within 60° of straight ahead makes a fork. On a turn, any other
   way that turns to the same side by more than 20° does. Where the walk begins, "ahead" is along the
   walker's own way. A fork one way may be only a merge the other way, and is then folded.
@@ -41,9 +47,25 @@
 - No alternative branches off another: each begins and ends on the main path.
 - A side trip can't be chosen with an alternative that bypasses its junction. Side trips from one
   junction are walked in the file's order, and in the opposite order on the way home.
-- A stop is any named junction on the chosen route. The walker sleeps there on the first visit, so a
-  side trip from it is walked the next morning, in either direction. Otherwise a stop at either end
-  of the route adds no card, and naming a stop or an alternative twice changes nothing.
+- A section runs from the first visit to `--from` until the last visit to `--to`, in walking order. So
+  a chosen side trip at either end is walked, and is the whole section if both ends are its junction.
+- A section's first card opens as at the trail's start: there's no way that the walker came in by.
+- Refused, by name: an end that's unknown or off the route, a stop outside the section, and a chosen
+  alternative with no walk in it. So is a section that doesn't end after it begins, which mentions
+  `--reverse`, and is reported before any stop or alternative that it would leave out.
+- A stop is any named junction in the section, beds or not. The walker sleeps there on its first visit
+  in the section, so a side trip from it is walked the next morning, in either direction. Otherwise a
+  stop at either end adds no card, and naming a stop or an alternative twice changes nothing.
+- `beds` stands alone on its line, under a `place` or a named `junction`, before or after its `side`
+  lines, and may be repeated. Anywhere else it's a mistake, even under `from` or `to`.
+- `--max-day` takes kilometers above 0, however many, as digits and then perhaps a point and one to
+  three more. Anything else exits with 2, including ".5", "5." and "+5".
+- An added night is at a junction with beds, on any visit, and reads just like a stop. A stop or an end
+  that has no beds doesn't count as one when a side trip comes back to it.
+- Of the plans that fit, the one with the fewest days is taken, then the one with the smallest sum of
+  the squares of its days' meters, then the one with the longest first day, second day and so on.
+- If none fits, the refusal names the longest stretch from one bed, stop or end to the next, in walking
+  order, and the first if they tie. Its length is written as on the cards, so "800 m" below 1 km.
 - No two junctions share a name, and no two alternatives do, ignoring case and spacing. On the command
   line accents can be left out too, unless they're what tells two names apart. They can be added as
   well, so "A Peña" finds "A Pena" if no other name is like it. The card prints the name it found.
