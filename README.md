@@ -10,14 +10,14 @@ in either direction.
     out/bothways cards examples/navarra.trail --via "Erro road" --stop Larrasoaña --reverse
     out/bothways check examples/navarra.trail
 
-- `list` shows the places and the alternatives, and which of those can't be chosen together.
+- `list` shows the places and which have beds, and the alternatives and which can't be chosen together.
 - `cards` prints a card for each day. Repeat `--via` and `--stop` as often as you like, in any order.
 - `check` looks for mistakes, and warns of names like "the left-hand gate" that only hold one way. It
   also warns of two alternatives that leave a junction on the same bearing.
 
 The exit code is 1 for a mistake in the trail or a choice that's refused, 2 for a wrong command line
 or an unreadable file, 3 if output was lost, and 141 if a pipe's reader, such as `head`, stopped
-early. The sample's bearings are made up: don't walk by it.
+early. The sample's bearings and beds are made up: don't walk by it.
 
 ## Describing a trail
 
@@ -63,6 +63,7 @@ walk between each two junctions.
 | `place NAME` | A junction that's always named on the cards, such as a village. |
 | `junction [NAME]` | One that's only mentioned if there's something to do. With a name, it can be a stop or an alternative's end. |
 | `side BEARING` | Another way out of the junction above, which could lead a walker astray. Alternatives count by themselves. |
+| `beds` | One can sleep at the place or named junction above. It goes before or after the `side` lines. |
 | `walk N m, bearing A [to B][, up N m][, down N m][, on WAY]` | The leg to the next junction. A is your heading as you set off, and B as you arrive, in degrees clockwise from north. Write whole meters, with no separators. |
 | `landmark N m, left\|right\|here, NAME` | Something N m along the walk above. `here` is on the path itself, as a bridge is. |
 | `alternative NAME`, `from JUNCTION`, …, `to JUNCTION` | Walks and junctions that replace the main path between two of its junctions. Describe it from either end. If both ends are the same, it's a side trip. |

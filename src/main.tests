@@ -58,6 +58,44 @@ const valley = """
   to Barrio
   """
 
+const long_way = """
+  trail The long way
+  place Aldea
+    walk 6000 m, bearing 0, up 100 m, on the lane
+  place Borda
+    beds
+    walk 5000 m, bearing 0, up 200 m, on the lane
+      landmark 1000 m, left, a well
+  junction the cross
+    walk 3000 m, bearing 90, down 50 m, on the track
+  place Castro
+    beds
+    walk 9500 m, bearing 90, down 150 m, on the track
+  place Dehesa
+    beds
+    walk 2500 m, bearing 0, on the road
+  place Ermida
+    beds
+    walk 6000 m, bearing 0, up 30 m, on the road
+  place Fonte
+
+  alternative By the river
+  from Borda
+    walk 4000 m, bearing 90, down 20 m, on the towpath
+  place Molino
+    beds
+    side 20
+    walk 5000 m, bearing 0, up 170 m, on the towpath
+  to Castro
+
+  alternative Hermitage
+  from Castro
+    walk 2000 m, bearing 0, up 80 m
+  place San Roque
+    walk 2000 m, bearing 180, down 80 m
+  to Castro
+  """
+
 fn with_trail(text: Str, scene: fn()) {
   scenarios.run(main, autostart: false, files: [("t", text)], scene)
 }
@@ -618,6 +656,34 @@ test "list shows what there is to choose from" with scenarios {
         Alternative "Meadow": 1.2 km
           Replaces the 1 km from Castro to Dehesa
           Can't be chosen with Río
+        """,
+    )
+  })
+}
+
+test "list says where there are beds" with scenarios {
+  with_trail(long_way, () => {
+    expect_output(
+      "list t",
+      """
+        The long way
+
+        Main path: 32 km, up 330 m, down 200 m
+           0.000  Aldea
+           6.000  Borda (beds)
+          11.000  the cross
+          14.000  Castro (beds)
+          23.500  Dehesa (beds)
+          26.000  Ermida (beds)
+          32.000  Fonte
+
+        Alternative "By the river": 9 km, up 170 m, down 20 m
+          Replaces the 8 km from Borda to Castro
+          Passes Molino (beds)
+
+        Alternative "Hermitage": 4 km, up 80 m, down 80 m
+          A side trip from Castro
+          Passes San Roque
         """,
     )
   })

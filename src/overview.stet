@@ -1,7 +1,7 @@
 // Lists what a walker can choose: the places to stop at, and the alternatives.
 import ./alternatives { Alternative }
 import ./route { Leg }
-import ./trail { Trail }
+import ./trail { Junction, Trail }
 import ./units
 
 pub fn write(trail: Trail) -> Text {
@@ -9,7 +9,7 @@ pub fn write(trail: Trail) -> Text {
   width = units.kilometers(marks[trail.main.size]).size + 2
   var text = "{trail.title}\n\nMain path: {units.summary(route.totals(trail.main))}\n"
   for id, mark in marks {
-    name = trail.junctions[id].name
+    name = label(trail.junctions[id])
     if not name.is_empty() {
       text.add("{units.kilometers(mark).pad_start(width)}  {name}\n")
     }
@@ -20,6 +20,10 @@ pub fn write(trail: Trail) -> Text {
   }
 
   text
+}
+
+fn label(junction: Junction) -> Text {
+  if junction.has_beds { "{junction.name} (beds)" } else { junction.name }
 }
 
 // Returns each junction's distance from the start.
@@ -54,7 +58,7 @@ fn describe(trail: Trail, alternative: Alternative, marks: [Int], clashes: [Text
   }
 
   passed = alternative.legs[1..]
-    .map(leg => trail.junctions[leg.from].name)
+    .map(leg => label(trail.junctions[leg.from]))
     .filter(name => not name.is_empty())
   if not passed.is_empty() { text.add("  Passes {passed.join("; ")}\n") }
   if not clashes.is_empty() { text.add("  Can't be chosen with {clashes.join("; ")}\n") }

@@ -23,7 +23,8 @@ test "list gives each place's distance, and each path's totals on the walk out" 
   expect listed.contains("Main path: {model.totals(sketch.main)}\n")
   for id, spot in sketch.spots[..sketch.main.size + 1] {
     mark = model.km(sketch.main[..id].sum(hop => hop.meters))
-    expect spot.name.is_empty() or listed.contains(" {mark}  {spot.name}\n")
+    beds = if spot.has_beds { " (beds)" } else { "" }
+    expect spot.name.is_empty() or listed.contains(" {mark}  {spot.name}{beds}\n")
   }
 
   for detour in sketch.detours {

@@ -43,7 +43,7 @@ fn ends_in(lines: [Statement?]) -> List<End> {
         (junction, bearing) = (spellings[names.key(name)], compass.opposite(arriving))
         ends.push(End { line_number: index + 1, alternative, junction, bearing })
       }
-      :trail(_) | :side(_) | :landmark(_) => {}
+      :trail(_) | :side(_) | :beds | :landmark(_) => {}
     }
   }
 

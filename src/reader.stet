@@ -75,6 +75,7 @@ fn Reader.add(edit self, statement: Statement) {
       :at_junction(id) = @position else fail mistake("a side way has to follow its junction")
       @junctions[id].ways.add(bearing)
     }
+    :beds => @add_beds()
     :walk(walk) => @start_walk(walk)
     :landmark(landmark) => @add_landmark(landmark)
     :alternative(name) => @start_alternative(name)
@@ -103,9 +104,19 @@ fn Reader.add_junction(edit self, junction: Junction) {
   if @position is :unstarted { @position = :at_junction(id) } else { @end_walk(id) }
 }
 
+// The "from" line is at a junction too, but it doesn't describe one.
+fn Reader.has_just_left_main_path(self) -> Bool { not @alternative.is_empty() and @legs.is_empty() }
+
+fn Reader.add_beds(edit self) {
+  misplaced = mistake("\"beds\" has to follow a place or a named junction")
+  :at_junction(id) = @position else fail misplaced
+  if @junctions[id].name.is_empty() or @has_just_left_main_path() { fail misplaced }
+  @junctions[id].has_beds = true
+}
+
 fn Reader.start_walk(edit self, walk: Walk) {
   :at_junction(from) = @position else fail mistake("a walk has to follow a place or a junction")
-  if not @alternative.is_empty() and @legs.is_empty() { @check_parting(from, walk.leaving) }
+  if @has_just_left_main_path() { @check_parting(from, walk.leaving) }
   for meters in [walk.meters, walk.climb, walk.descent] {
     @all_meters = @all_meters.checked_add(meters) else fail mistake("that's too far to add up")
   }

@@ -102,12 +102,38 @@ test "lines that don't make an alternative are refused" {
     == `8: "X" has the main path's own bearing at "B"`
 }
 
+test "beds go under a place or a named junction, among its side ways and as often as you like" {
+  spot = each("place", "junction")
+  details = each("beds\nside 9", "side 9\nbeds", "beds\nside 9\nbeds\nbeds")
+  walk = "walk 5 m, bearing 45"
+  found = read("{sample}\nalternative X\nfrom A\n{walk}\n{spot} C\n{details}\n{walk}\nto B")
+  expect found.junctions.map(junction => junction.has_beds) == [false, false, false, true]
+}
+
+test "beds anywhere else are refused" {
+  main = "trail T;place A;walk 5 m, bearing 90;place B"
+  before = each(
+    "trail T",
+    "trail T;place A;walk 5 m, bearing 0",
+    "trail T;place A;walk;landmark 1 m, left, x",
+    "trail T;place A;walk;junction",
+    "trail T;place A;walk;junction;side 9",
+    "{main};alternative X",
+    "{main};alternative X;from A",
+    "{main};alternative X;from A;side 9",
+  )
+  expect complaint("{before};beds")
+    == "{before.count(";") + 2}: \"beds\" has to follow a place or a named junction"
+  expect complaint("{main};alternative X;from A;walk;to B;beds")
+    == `9: only another alternative can follow "to"`
+}
+
 test "a generated trail is read with its junctions, and every way out of each" (seed: u64) {
   var rng = random.new(seed)
   sketch = sketches.generate(edit rng, main_legs: 6, detours: 4)
   found = read(sketch.file()).junctions
-  expect found.map(junction => (junction.name, junction.is_place))
-    == sketch.spots.map(spot => (spot.name, spot.is_place))
+  expect found.map(junction => (junction.name, junction.is_place, junction.has_beds))
+    == sketch.spots.map(spot => (spot.name, spot.is_place, spot.has_beds))
   expect found.map(junction => Set.of(junction.ways.map(way => Int(way)))) == sketch.exits()
 }
 

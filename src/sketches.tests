@@ -1,7 +1,7 @@
 // Generates trails for the tests, and writes them out as files. It shares no code with the program.
 import random { Rng }
 
-pub data Spot { name: Text, is_place: Bool, sides: List<Int> = [] }
+pub data Spot { name: Text, is_place: Bool, has_beds: Bool = false, sides: List<Int> = [] }
 pub data Sight { name: Text, at: Int, side: Text }
 
 // A leg, between two positions in the sketch's list of spots.
@@ -135,7 +135,15 @@ pub fn generate(edit rng: Rng, main_legs: Int, detours: Int) -> Sketch {
   for _ in 0..detours { sketch.add_detour(edit rng) }
   sketch.add_sides_at(edit rng, 0, [sketch.main[0].leaving])
   sketch.add_sides_at(edit rng, main_legs, [sketch.main[main_legs - 1].arriving + 180])
+  sketch.add_beds(edit rng)
   sketch
+}
+
+fn Sketch.add_beds(edit self, edit rng: Rng) {
+  share = pick(edit rng, [0.3, 0.7, 1.0])
+  for edit spot in @spots {
+    spot.has_beds = not spot.name.is_empty() and rng.chance(share)
+  }
 }
 
 // Turns the detours' ends onto a few bearings, so that many of them leave a spot together.
@@ -152,7 +160,9 @@ pub fn Sketch.crowd_detours(edit self, edit rng: Rng) {
 
 fn Spot.lines(self) -> Text {
   keyword = if @is_place { "place" } else { "junction" }
-  "{keyword} {@name}\n" + @sides.map(side => "side {side}\n").join("")
+  var details = @sides.map(side => "side {side}\n")
+  if @has_beds { details.insert(details.size / 2, "beds\n") }
+  "{keyword} {@name}\n" + details.join("")
 }
 
 fn Hop.lines(self) -> Text {

@@ -8,6 +8,7 @@ pub type Statement =
   | place(Text)
   | junction(Text)
   | side(Bearing)
+  | beds
   | walk(Walk)
   | landmark(Landmark)
   | alternative(Text)
@@ -47,6 +48,8 @@ pub fn parse(line: Str) -> Statement? {
     "place" => :place(apart_from("side", parse_name(keyword, rest)))
     "junction" => :junction(apart_from("side", rest))
     "side" => :side(parse_bearing(rest))
+    "beds" if rest.is_empty() => :beds
+    "beds" => fail mistake("expected nothing after \"beds\", but found \"{rest}\"")
     "walk" => :walk(parse_walk(rest))
     "landmark" => :landmark(parse_landmark(rest))
     "alternative" => :alternative(parse_name(keyword, rest))

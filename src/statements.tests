@@ -5,6 +5,7 @@ test "each kind of line is read" {
   expect parse("\u{c}place Zubiri\r") == :place("Zubiri")
   expect parse("junction") == :junction("")
   expect parse("  side 360") == :side(0)
+  expect parse("  beds ") == :beds
   expect parse("landmark 30 m, left, a cross, in stone")
     == :landmark(Landmark { name: "a cross, in stone", at: 30, side: :left })
   expect parse("landmark 0m,here,a gate")
@@ -40,6 +41,7 @@ table BadLine     | line: Str                               | message: Str {
   detail          | "walk 5 m, climb 1 m"                   | `expected bearing, up, down or on, but found "climb 1 m"`
   late_climb      | "walk 5 m, bearing 0, on N-135, up 2 m" | `"up" has to come before "on"`
   late_side       | "place A, side 30"                      | `"side" has to begin a line of its own`
+  counted_beds    | "beds 40"                               | `expected nothing after "beds", but found "40"`
   no_side         | "landmark 5 m, a cross"                 | `expected left, right or here, but found "a cross"`
   no_landmark     | "landmark 5 m, left"                    | `"landmark" needs a name`
 }

@@ -4,8 +4,9 @@ import ./compass { Bearing }
 import ./route { JunctionId, Leg }
 
 pub data Junction {
-  name: Text,  // This is empty if the junction has no name.
+  name: Text,      // This is empty if the junction has no name.
   is_place: Bool,  // A place is named on the cards even if the walker goes straight through it.
+  has_beds: Bool = false,
   ways: Set<Bearing> = Set(),  // The bearing of every way that leads away from the junction.
 }
 

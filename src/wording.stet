@@ -29,6 +29,6 @@ fn printed_name(statement: Statement) -> Text? {
     :trail(name) | :place(name) | :junction(name) | :alternative(name) => name
     :walk(walk) => walk.way
     :landmark(landmark) => landmark.name
-    :side(_) | :from(_) | :to(_) => none
+    :side(_) | :beds | :from(_) | :to(_) => none
   }
 }
