@@ -12,6 +12,7 @@ in either direction.
 
 - `list` shows the places and which have beds, and the alternatives and which can't be chosen together.
 - `cards` prints a card for each day. Repeat `--via` and `--stop` as often as you like, in any order.
+  `--from` and `--to` keep to one section. `--from` is where you set out, with `--reverse` too.
 - `check` looks for mistakes, and warns of names like "the left-hand gate" that only hold one way. It
   also warns of two alternatives that leave a junction on the same bearing.
 

@@ -8,11 +8,18 @@ import ./sketches { Sketch }
 fn expect_agreement(sketch: Sketch, wish: Wish) -> Text {
   described = reader.read(sketch.file())
   var seen = ""
-  for is_reversed in [false, true] {
-    choices = Choices { via: wish.via, stops: wish.stops, is_reversed }
+  for each in [wish, wish.turned_around()] {
+    choices = Choices {
+      via: each.via,
+      stops: each.stops,
+      is_reversed: each.is_reversed,
+      from: each.from,
+      to: each.to,
+    }
+
     printed = write(described, itinerary.plan(described, choices)) catch Refusal(e) { e.message }
     seen.add(printed)
-    expected = model.cards(sketch, Wish { ..wish, is_reversed }) catch refused {
+    expected = model.cards(sketch, each) catch refused {
       expect printed.contains(refused.words)
       continue
     }
@@ -27,7 +34,10 @@ fn try_small_trail(seed: u64) -> Text {
   var rng = random.new(seed)
   main_legs = rng.between(1, 8)
   sketch = sketches.generate(edit rng, main_legs, detours: 4)
-  expect_agreement(sketch, model.some_wish(edit rng, sketch))
+  whole = model.some_wish(edit rng, sketch)
+  [whole, model.some_section(edit rng, sketch, whole)]
+    .map(wish => expect_agreement(sketch, wish))
+    .join("\n")
 }
 
 test "the cards agree with a plain model, out and home" (seed: u64) { _ = try_small_trail(seed) }
@@ -43,6 +53,7 @@ test "the trails that are compared with the model bring up every kind of line" {
     Leave the lane and|, leave the lane and|ahead or on your left|ahead or on your right
     the main path again|This is the alternative|heading southwest|Via A|; A|3 days, |Day 2 of
     both replace|the first bypasses|that you chose bypasses it|it's on the alternative
+    doesn't end after it begins|the stop "|the alternative "A0" is outside
     """
   expect phrases.split_in(ascii_set("|\n")).filter(phrase => not seen.contains(phrase)).is_empty()
 }

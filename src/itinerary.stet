@@ -3,9 +3,19 @@ import ./alternatives { Alternative, Overlap }
 import ./directions { Day, legs_in, moves_in }
 import ./names
 import ./route { JunctionId, Leg, leads }
+import ./sections
 import ./trail { Trail }
 
-pub data Choices { via: List<Text> = [], stops: List<Text> = [], is_reversed: Bool = false }
+pub data Choices {
+  via: List<Text> = [],
+  stops: List<Text> = [],
+  is_reversed: Bool = false,
+  from: Text? = none,  // The section's ends, in walking order. They default to the route's own.
+  to: Text? = none,
+}
+
+// The junctions that a walker's choices name.
+data Places { from: JunctionId, to: JunctionId, stops: List<JunctionId> }
 
 pub data Itinerary { via: List<Text>, days: List<Day> }
 
@@ -62,19 +72,62 @@ spec fn ids_of(trail: Trail, stops: [Text]) -> [JunctionId] {
   stops.filter_map(name => id_of_place(trail, name))
 }
 
+spec fn is_end_on_route(trail: Trail, end: Text?, legs: [Leg]) -> Bool {
+  name = end else return true
+  id_of_place(trail, name) is some(id) and passes(legs, id)
+}
+
+spec fn id_of_end(trail: Trail, end: Text?, otherwise: Int) -> Int {
+  if end is some(name) and id_of_place(trail, name) is some(id) { id } else { otherwise }
+}
+
+spec fn origin(trail: Trail, choices: Choices) -> Int {
+  id_of_end(trail, choices.from, if choices.is_reversed { trail.main.size } else { 0 })
+}
+
+spec fn destination(trail: Trail, choices: Choices) -> Int {
+  id_of_end(trail, choices.to, if choices.is_reversed { 0 } else { trail.main.size })
+}
+
+// The ground that the section covers, in the trail's own direction.
+spec fn section_out(trail: Trail, choices: Choices) -> [Leg] {
+  (from, to) = (origin(trail, choices), destination(trail, choices))
+  out = walk_out(trail, choices.via)
+  if choices.is_reversed {
+    sections.between(out, to, from)
+  } else {
+    sections.between(out, from, to)
+  }
+}
+
+spec fn walks_each(legs: [Leg], chosen: [Alternative]) -> Bool {
+  every each in chosen {
+    any leg in legs { leg.alternative == each.name }
+  }
+}
+
+// Says whether every name is known, and the choices go together.
+spec fn is_walkable(trail: Trail, choices: Choices) -> Bool {
+  (out, section) = (walk_out(trail, choices.via), section_out(trail, choices))
+  not has_overlap(trail, choices.via)
+    and (every name in choices.via { position_of_alternative(trail, name) is not none })
+    and is_end_on_route(trail, choices.from, out)
+    and is_end_on_route(trail, choices.to, out)
+    and section.size > 0
+    and are_on_route(trail, choices.stops, section)
+    and walks_each(section, chosen_by(trail, choices.via))
+}
+
 pub fn plan(trail: Trail, choices: Choices) -> Itinerary {
-  spec out = walk_out(trail, choices.via)
+  spec out = section_out(trail, choices)
 
   // Every overlapping choice is refused, whichever of the two was given first.
   claim if has_overlap(trail, choices.via) { fails }
 
-  // Nothing else is, except for a name that's unknown or a stop that's off the route.
-  claim succeeds
-    == (not has_overlap(trail, choices.via)
-      and (every name in choices.via { position_of_alternative(trail, name) is not none })
-      and are_on_route(trail, choices.stops, out))
+  // Nothing else is, except for a name that's unknown or outside the section, or an empty section.
+  claim succeeds == is_walkable(trail, choices)
 
-  // The days are the chosen route, reversed exactly when that was asked for.
+  // The days are the chosen section, reversed exactly when that was asked for.
   claim if succeeds {
     if choices.is_reversed {
       route.retraces_all(legs_in(result.days), out)
@@ -83,13 +136,9 @@ pub fn plan(trail: Trail, choices: Choices) -> Itinerary {
     }
   }
 
-  // The walker is never stranded, or sent to the wrong end of the trail.
+  // The walker is never stranded, or sent to the wrong end of their section.
   claim if succeeds {
-    if choices.is_reversed {
-      leads(legs_in(result.days), trail.main.size, 0)
-    } else {
-      leads(legs_in(result.days), 0, trail.main.size)
-    }
+    leads(legs_in(result.days), origin(trail, choices), destination(trail, choices))
   }
 
   claim if succeeds {
@@ -112,22 +161,25 @@ pub fn plan(trail: Trail, choices: Choices) -> Itinerary {
   chosen = find_alternatives(trail, choices.via)
   proof choosing_keeps_order_and_overlaps(trail, choices.via)
   var legs = alternatives.splice(trail.main, chosen) catch e { fail explain_overlap(trail, e) }
+  places = find_places(trail, legs, choices)
   var via = chosen.map(each => each.name)
   if choices.is_reversed {
-    legs = route.reversed(legs)
+    legs = route.reversed(sections.cut(legs, places.to, places.from))
     via.reverse()
+  } else {
+    legs = sections.cut(legs, places.from, places.to)
   }
 
-  prove every id: JunctionId { passes(legs, id) == passes(out, id) }
-  stops = find_stops(trail, legs, choices.stops)
-  days = directions.day_by_day(legs, trail.junctions, stops)
+  check_section(trail, legs, places, chosen)
+  days = directions.day_by_day(legs, trail.junctions, places.stops)
   prove legs_in(days) == legs
   Itinerary { via, days }
 }
 
-// Compares the two plans that a walker gets for the same alternatives, wherever they stop.
+// Compares the two plans that a walker gets for one section, wherever they stop.
 pub proof fn the_walk_home_mirrors_the_walk_out(trail: Trail, there: Choices, back: Choices) {
   require there.via == back.via, not there.is_reversed, back.is_reversed
+  require there.from == back.to, there.to == back.from
 
   claim if plan(trail, there) returns out and plan(trail, back) returns home {
     directions.mirrors(home.days, out.days)
@@ -192,29 +244,84 @@ fn place_index(trail: Trail) -> names.Index {
   names.Index(trail.junctions.map(junction => junction.name))
 }
 
-fn find_stops(trail: Trail, legs: [Leg], typed: [Text]) -> List<JunctionId> {
+fn junctions_on(legs: [Leg]) -> Set<JunctionId> {
   proved require every i in 1..legs.size { legs[i - 1].to == legs[i].from }
 
-  claim succeeds == are_on_route(trail, typed, legs)
-  claim if succeeds { result == ids_of(trail, typed) }
+  claim every id: JunctionId { result.has(id) == passes(legs, id) }
 
-  index = place_index(trail)
-  var on_route = Set.of(legs.map(leg => leg.to)), stops = List<JunctionId>()
-  on_route.add(legs[0].from)
-  prove every id: JunctionId { on_route.has(id) == passes(legs, id) }
-  for done, name in typed {
-    invariant stops == ids_of(trail, typed[..done])
-    invariant are_on_route(trail, typed[..done], legs)
-
-    id = index.find(name) else fail Refusal { message: "no place is named \"{name}\"" }
-    if not on_route.has(id) { fail explain_missed_stop(trail, id) }
-    stops.push(id)
-  }
-
-  stops
+  var ids = Set.of(legs.map(leg => leg.to))
+  ids.add(legs[0].from)
+  ids
 }
 
-fn explain_missed_stop(trail: Trail, id: JunctionId) -> Refusal {
+// `legs` is the whole of the chosen route.
+fn find_places(trail: Trail, legs: [Leg], choices: Choices) -> Places {
+  proved require every i in 1..legs.size { legs[i - 1].to == legs[i].from }
+
+  claim succeeds
+    == (is_end_on_route(trail, choices.from, legs)
+      and is_end_on_route(trail, choices.to, legs)
+      and are_on_route(trail, choices.stops, legs))
+  claim if succeeds {
+    result.from == origin(trail, choices)
+      and result.to == destination(trail, choices)
+      and result.stops == ids_of(trail, choices.stops)
+  }
+
+  index = place_index(trail)
+  on_route = junctions_on(legs)
+  var places = Places { from: 0, to: trail.main.size, stops: [] }
+  if choices.is_reversed { swap(edit places.from, edit places.to) }
+  if choices.from is some(name) { places.from = find_place(trail, index, on_route, name) }
+  if choices.to is some(name) { places.to = find_place(trail, index, on_route, name) }
+  for done, name in choices.stops {
+    invariant places.stops == ids_of(trail, choices.stops[..done])
+    invariant are_on_route(trail, choices.stops[..done], legs)
+
+    places.stops.push(find_place(trail, index, on_route, name))
+  }
+
+  places
+}
+
+fn find_place(
+  trail: Trail,
+  index: names.Index,
+  on_route: Set<JunctionId>,
+  name: Str,
+) -> JunctionId {
+  id = index.find(name) else fail Refusal { message: "no place is named \"{name}\"" }
+  if not on_route.has(id) { fail explain_missed_place(trail, id) }
+  id
+}
+
+// Refuses a section that's empty, or that leaves out something which the walker chose.
+fn check_section(trail: Trail, legs: [Leg], places: Places, chosen: [Alternative]) {
+  proved require every i in 1..legs.size { legs[i - 1].to == legs[i].from }
+
+  claim succeeds
+    == (legs.size > 0
+      and (every id in places.stops { passes(legs, id) })
+      and walks_each(legs, chosen))
+
+  section = "your section from \"{trail.name_of(places.from)}\" to \"{trail.name_of(places.to)}\""
+  if legs.is_empty() {
+    hint = "its ends are in walking order, which --reverse turns around"
+    fail Refusal { message: "{section} doesn't end after it begins: {hint}" }
+  }
+
+  passed = junctions_on(legs)
+  if places.stops.first_where(id => not passed.has(id)) is some(id) {
+    fail Refusal { message: "the stop \"{trail.name_of(id)}\" is outside {section}" }
+  }
+
+  walked = Set.of(legs.map(leg => leg.alternative))
+  if chosen.first_where(each => not walked.has(each.name)) is some(missed) {
+    fail Refusal { message: "the alternative \"{missed.name}\" is outside {section}" }
+  }
+}
+
+fn explain_missed_place(trail: Trail, id: JunctionId) -> Refusal {
   reason = if id <= trail.main.size {
     "an alternative that you chose bypasses it"
   } else {

@@ -21,12 +21,18 @@ data CardOptions {
   via: List<Text>,   // take this alternative
   stop: List<Text>,  // spend a night at this place
   reverse: Bool,     // walk from the trail's end to its start
+  from: Text?,       // set out from this place
+  to: Text?,         // finish at this place
 }
 
 Command is cli.Cli
 
 CardOptions is cli.Cli {
-  via as "--via ALTERNATIVE", stop as "--stop PLACE", reverse as "-r --reverse"
+  via as "--via ALTERNATIVE",
+  stop as "--stop PLACE",
+  reverse as "-r --reverse",
+  from as "--from PLACE",
+  to as "--to PLACE"
 }
 
 data Failure { exit_code: u8, message: Text }
@@ -58,7 +64,13 @@ fn check_file(file: cli.File) -> Text {
 }
 
 fn write_cards(trail: Trail, options: CardOptions) -> Text {
-  spec asked = Choices { via: options.via, stops: options.stop, is_reversed: options.reverse }
+  spec asked = Choices {
+    via: options.via,
+    stops: options.stop,
+    is_reversed: options.reverse,
+    from: options.from,
+    to: options.to,
+  }
 
   // The options reach the plan as they were given, and its cards come back untouched.
   claim if itinerary.plan(trail, asked) returns planned {
@@ -67,7 +79,14 @@ fn write_cards(trail: Trail, options: CardOptions) -> Text {
     fails
   }
 
-  choices = Choices { via: options.via, stops: options.stop, is_reversed: options.reverse }
+  choices = Choices {
+    via: options.via,
+    stops: options.stop,
+    is_reversed: options.reverse,
+    from: options.from,
+    to: options.to,
+  }
+
   planned = itinerary.plan(trail, choices) catch e {
     fail Failure { exit_code: refused, message: e.message }
   }

@@ -4,7 +4,17 @@ import math { pi }
 import random { Rng }
 import ./sketches { Hop, Sight, Sketch }
 
-pub data Wish { via: List<Text>, stops: List<Text>, is_reversed: Bool = false }
+pub data Wish {
+  via: List<Text>,
+  stops: List<Text>,
+  is_reversed: Bool = false,
+  from: Text? = none,
+  to: Text? = none,
+}
+
+pub fn Wish.turned_around(self) -> Wish {
+  Wish { ..self, is_reversed: not @is_reversed, from: @to, to: @from }
+}
 
 fn in_order(sights: [Sight]) -> List<Sight> { sights.sorted_by(sight => sight.at) }
 
@@ -65,6 +75,37 @@ pub fn some_wish(edit rng: Rng, sketch: Sketch) -> Wish {
   var ids = List.filled_by(rng.below(6), _ => hops[rng.below(hops.size)].to)
   if rng.chance(0.2) { ids.push(rng.below(sketch.spots.size)) }
   Wish { via, stops: ids.map(id => sketch.spots[id].name).filter(name => not name.is_empty()) }
+}
+
+// Returns the name at each end of each hop, in walking order.
+fn visits(sketch: Sketch, hops: [Hop]) -> List<Text> {
+  [sketch.spots[hops[0].from].name] + hops.map(hop => sketch.spots[hop.to].name)
+}
+
+// Narrows the wish to a section, and usually drops the choices that it leaves out. A few of the
+// sections are back to front, or have an end that's off the route.
+pub fn some_section(edit rng: Rng, sketch: Sketch, wish: Wish) -> Wish {
+  hops = walk_out(sketch, wish.via) else return wish
+  var ends = visits(sketch, hops).filter(name => name != "")
+  if rng.chance(0.1) {
+    ends = sketch.spots.map(spot => spot.name).filter(name => name != "")
+  }
+
+  var picks = List.filled_by(2, _ => rng.below(ends.size))
+  if rng.chance(0.9) { picks.sort() }
+  var narrowed = copy wish
+  if rng.chance(0.7) { narrowed.from = ends[picks[0]] }
+  if rng.chance(0.7) { narrowed.to = ends[picks[1]] }
+  section = section_of(sketch, hops, narrowed) catch _ { return narrowed }
+  if rng.chance(0.8) {
+    narrowed.stops.retain(name => visits(sketch, section).has(name))
+  }
+
+  if rng.chance(0.8) {
+    narrowed.via.retain(name => section.any(hop => hop.path == name))
+  }
+
+  narrowed
 }
 
 // The degrees from one heading to another, which are negative to the left.
@@ -220,12 +261,29 @@ fn card(sketch: Sketch, day: [Stage]) -> Text {
 // Each case is named after words that the refusal has in it.
 pub table Refused | words: Str {
   overlap         | "can't both be chosen"
-  missed_stop     | "isn't on your route"
+  missed_place    | "isn't on your route"
+  back_to_front   | "--reverse"
+  outside         | "is outside your section"
+}
+
+// The hops are those of the whole route, in walking order.
+fn section_of(sketch: Sketch, hops: [Hop], wish: Wish) -> List<Hop> {
+  names = visits(sketch, hops)
+  var start = 0, end = hops.size
+  if wish.from is some(from) { start = names.find(from) else fail Refused.missed_place }
+  if wish.to is some(to) {
+    end = names.find_last_where(name => name == to) else fail Refused.missed_place
+  }
+
+  if not wish.stops.all(stop => names.has(stop)) { fail Refused.missed_place }
+  if end <= start { fail Refused.back_to_front }
+  copy hops[start..end]
 }
 
 pub fn cards(sketch: Sketch, wish: Wish) -> Text {
   out = walk_out(sketch, wish.via) else fail Refused.overlap
-  hops = if wish.is_reversed { backward(out) } else { out }
+  hops = section_of(sketch, if wish.is_reversed { backward(out) } else { out }, wish)
+  if not wish.via.all(name => hops.any(hop => hop.path == name)) { fail Refused.outside }
   exits = sketch.exits()
 
   var days: List<List<Stage>> = [[]], unreached = Set.of(wish.stops)
@@ -247,7 +305,7 @@ pub fn cards(sketch: Sketch, wish: Wish) -> Text {
     _ = unreached.swap_remove(name)
   }
 
-  if not unreached.is_empty() { fail Refused.missed_stop }
+  if not unreached.is_empty() { fail Refused.outside }
 
   var text = "T\n", paths = hops.map(hop => hop.path).filter(path => path != "")
   paths.dedup()
