@@ -1,6 +1,7 @@
 // Works out what the walker does at each junction, and folds the uneventful stretches together.
 import ./compass { Turn }
 import ./forks { Fork }
+import ./nights
 import ./route { JunctionId, Leg }
 import ./trail { Junction }
 
@@ -9,9 +10,8 @@ pub data Move {
   leg: Leg,
   turn: Turn?,  // This is none at the start of the route.
   fork: Fork? = none,
-  changes_way: Bool = false,    // The leg before was on another road or track.
-  changes_path: Bool = false,   // An alternative begins or ends here.
-  follows_night: Bool = false,  // The walker has slept at this junction.
+  changes_way: Bool = false,   // The leg before was on another road or track.
+  changes_path: Bool = false,  // An alternative begins or ends here.
 }
 
 // One instruction on a card. Its first move is spelled out, and the others are folded into it.
@@ -55,27 +55,13 @@ pub spec fn moves_of(day: [Step]) -> [Move] { day.flat_map(step => step) }
 pub spec fn moves_in(days: [Day]) -> [Move] { days.flat_map(day => moves_of(day)) }
 pub spec fn legs_in(days: [Day]) -> [Leg] { moves_in(days).map(move => move.leg) }
 
-// A side trip brings the walker to a junction twice, and they sleep there on the first visit.
-spec fn has_true_nights(moves: [Move], stops: [JunctionId]) -> Bool {
-  every j in 0..moves.size {
-    moves[j].follows_night
-      == (stops.has(moves[j].leg.from)
-        and every i in 0..j { moves[i].leg.from != moves[j].leg.from })
-  }
-}
-
-// Says whether a new day begins on first reaching each stop, and nowhere else.
-pub spec fn breaks_at(days: [Day], stops: [JunctionId]) -> Bool {
-  has_true_nights(moves_in(days), stops) and every d, day in days {
-    spec moves = moves_of(day)
-    moves.size > 0
-      and (d == 0 or moves[0].follows_night)
-      and every i in 1..moves.size { not moves[i].follows_night }
-  }
+// How many legs the walker has covered at the start, and at the end of each day.
+pub spec fn bounds_of(days: [Day]) -> [Int] {
+  range_list(0, days.size + 1).map(d => moves_in(days[..d]).size)
 }
 
 pub proof fn the_walker_sleeps_where_they_chose(days: [Day], stops: [JunctionId]) {
-  require breaks_at(days, stops)
+  require nights.breaks_at(bounds_of(days), legs_in(days), stops)
 
   // Nobody is marched past their bed: each stop that the route leaves from begins a card.
   claim every move in moves_in(days) {
@@ -86,13 +72,6 @@ pub proof fn the_walker_sleeps_where_they_chose(days: [Day], stops: [JunctionId]
 
   // Nobody is left for the night at a place that they didn't choose.
   claim every d in 1..days.size { stops.has(moves_of(days[d])[0].leg.from) }
-
-  spec moves = moves_in(days)
-  prove every move in moves {
-    if move.follows_night {
-      any day in days { moves_of(day)[0] == move }
-    }
-  }
 }
 
 // Says whether two walks are equally long, with climb for descent and left for right.
@@ -144,14 +123,16 @@ pub spec fn is_well_folded(steps: [Step]) -> Bool {
   }
 }
 
-pub fn day_by_day(legs: [Leg], junctions: [Junction], stops: [JunctionId]) -> List<Day> {
+pub fn day_by_day(legs: [Leg], junctions: [Junction], bounds: [Int]) -> List<Day> {
+  proved require nights.divides(bounds, legs.size)
+
   // The cards cover the route once and in order, and no card or step is empty.
   claim follows(moves_in(result), legs, junctions)
   claim every day in result {
     day.size > 0 and every step in day { step.size > 0 }
   }
 
-  claim breaks_at(result, stops)
+  claim bounds_of(result) == bounds
   claim every day in result { is_well_folded(day) }
 
   // No turn is folded away: by its own bearings, each junction inside a step is straight on.
@@ -165,10 +146,9 @@ pub fn day_by_day(legs: [Leg], junctions: [Junction], stops: [JunctionId]) -> Li
     forks.is_only_way_ahead(junctions[leg.from].ways.keys(), step[i - 1].leg.arriving, leg.leaving)
   }
 
-  moves = moves_along(legs, junctions, stops)
-  days = split_into_days(moves)
-  folded = days.map(day => fold(day))
-  proof flat_map_same(folded, day => moves_of(day), days, day => day)
+  moves = moves_along(legs, junctions)
+  var folded = List<Day>()
+  for d in 1..bounds.size { folded.push(fold(moves[bounds[d - 1]..bounds[d]])) }
   prove every day in folded, step in day, i in 1..step.size {
     spec leg = step[i].leg
     forks.is_only_way_ahead(junctions[leg.from].ways.keys(), step[i - 1].leg.arriving, leg.leaving)
@@ -185,32 +165,15 @@ pub fn day_by_day(legs: [Leg], junctions: [Junction], stops: [JunctionId]) -> Li
   folded
 }
 
-fn moves_along(legs: [Leg], junctions: [Junction], stops: [JunctionId]) -> List<Move> {
+fn moves_along(legs: [Leg], junctions: [Junction]) -> List<Move> {
   claim follows(result, legs, junctions)
-  claim has_true_nights(result, stops)
 
-  nights = Set.of(stops)
-  var moves = List<Move>(), visited = Set<JunctionId>()
+  var moves = List<Move>()
   for i, leg in legs {
-    invariant every id: JunctionId {
-      visited.has(id) == any k in 0..i { legs[k].from == id }
-    }
-
-    invariant every j in 0..i {
-      moves[j].follows_night
-        == (stops.has(legs[j].from) and every k in 0..j { legs[k].from != legs[j].from })
-    }
-
     junction = junctions[leg.from]
-    var move = if i == 0 {
-      first_move(junction, leg)
-    } else {
-      move_between(legs[i - 1], junction, leg)
-    }
-
-    move.follows_night = nights.has(leg.from) and not visited.has(leg.from)
-    visited.add(leg.from)
-    moves.push(move)
+    moves.push(
+      if i == 0 { first_move(junction, leg) } else { move_between(legs[i - 1], junction, leg) }
+    )
   }
 
   moves
@@ -235,24 +198,6 @@ fn move_between(before: Leg, junction: Junction, leg: Leg) -> Move {
   }
 }
 
-fn split_into_days(moves: [Move]) -> List<List<Move>> {
-  claim result.flat_map(day => day) == moves
-  claim every junctions: List<Junction> {
-    if are_true_moves(moves, junctions) {
-      every day in result { are_true_moves(day, junctions) }
-    }
-  }
-
-  // A card ends at each night's stop, and nowhere else.
-  claim every day in result {
-    day.size > 0 and every i in 1..day.size { not day[i].follows_night }
-  }
-
-  claim every i in 1..result.size { result[i][0].follows_night }
-
-  split_before(moves, move => move.follows_night)
-}
-
 fn Move.is_eventful(self) -> Bool { @turn != :straight or @fork is not none or @changes_path }
 
 fn fold(moves: [Move]) -> List<Step> {
@@ -264,29 +209,12 @@ fn fold(moves: [Move]) -> List<Step> {
     }
   }
 
-  split_before(moves, move => move.is_eventful())
-}
-
-// Cuts the moves into runs, with a cut before each move that `begins_run` picks.
-fn split_before(moves: [Move], begins_run: fn(Move) -> Bool) -> List<List<Move>> {
-  claim result.flat_map(run => run) == moves
-  claim every run in result {
-    run.size > 0 and every i in 1..run.size { not begins_run(run[i]) }
-  }
-
-  claim every i in 1..result.size { begins_run(result[i][0]) }
-  claim every junctions: List<Junction> {
-    if are_true_moves(moves, junctions) {
-      every run in result { are_true_moves(run, junctions) }
-    }
-  }
-
-  var runs = List<List<Move>>(), run = List<Move>()
+  var steps = List<Step>(), step = List<Move>()
   for move in moves {
-    if not run.is_empty() and begins_run(move) { runs.push(replace(edit run, [])) }
-    run.push(move)
+    if not step.is_empty() and move.is_eventful() { steps.push(replace(edit step, [])) }
+    step.push(move)
   }
 
-  if not run.is_empty() { runs.push(run) }
-  runs
+  if not step.is_empty() { steps.push(step) }
+  steps
 }

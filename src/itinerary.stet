@@ -1,7 +1,8 @@
 // Turns a walker's choices into the route that they'll walk.
 import ./alternatives { Alternative, Overlap }
-import ./directions { Day, legs_in, moves_in }
+import ./directions { Day, bounds_of, legs_in, moves_in }
 import ./names
+import ./nights
 import ./route { JunctionId, Leg, leads }
 import ./sections
 import ./trail { Trail }
@@ -146,7 +147,7 @@ pub fn plan(trail: Trail, choices: Choices) -> Itinerary {
   }
 
   claim if succeeds {
-    directions.breaks_at(result.days, ids_of(trail, choices.stops))
+    nights.breaks_at(bounds_of(result.days), legs_in(result.days), ids_of(trail, choices.stops))
   }
 
   claim if succeeds {
@@ -171,7 +172,7 @@ pub fn plan(trail: Trail, choices: Choices) -> Itinerary {
   }
 
   check_section(trail, legs, places, chosen)
-  days = directions.day_by_day(legs, trail.junctions, places.stops)
+  days = directions.day_by_day(legs, trail.junctions, nights.at_stops(legs, places.stops))
   prove legs_in(days) == legs
   Itinerary { via, days }
 }
