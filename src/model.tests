@@ -258,6 +258,26 @@ fn card(sketch: Sketch, day: [Stage]) -> Text {
   "{text}{km(walked).pad_start(width)}  Arrive at {end}.\n"
 }
 
+// Tries every way to join the gaps into days, with a night before each gap that `fixed` lists.
+// Returns the meters of each day in the best, or none if no way fits.
+pub fn best_days(gaps: [Int], limit: Int, fixed: [Int]) -> List<Int>? {
+  var plans: List<List<Int>> = [[gaps[0]]]
+  for at in 1..gaps.size {
+    rested = plans.map(days => days + [gaps[at]])
+    for edit days in plans { days[days.size - 1] += gaps[at] }
+    if fixed.has(at) { plans.clear() }
+    plans.append(rested)
+    plans.retain(days => days.all(meters => meters <= limit))
+  }
+
+  plans
+    .filter(days => days[0] <= limit)
+    .sorted_by(
+      days => (days.size, days.sum(meters => meters * meters), days.map(meters => -meters))
+    )
+    .first()
+}
+
 // Each case is named after words that the refusal has in it.
 pub table Refused | words: Str {
   overlap         | "can't both be chosen"
