@@ -8,11 +8,14 @@ in either direction.
     out/bothways list examples/navarra.trail
     out/bothways cards examples/navarra.trail --via "Arga riverside" --stop Zubiri
     out/bothways cards examples/navarra.trail --via "Erro road" --stop Larrasoaña --reverse
+    out/bothways cards examples/navarra.trail --from Espinal --to Pamplona --max-day 22.5
     out/bothways check examples/navarra.trail
 
 - `list` shows the places and which have beds, and the alternatives and which can't be chosen together.
 - `cards` prints a card for each day. Repeat `--via` and `--stop` as often as you like, in any order.
   `--from` and `--to` keep to one section. `--from` is where you set out, with `--reverse` too.
+  `--max-day` adds nights at beds, so that no day is over that many kilometers. It takes the fewest
+  days, and makes them as even as it can. If no plan fits, it names the longest stretch with no beds.
 - `check` looks for mistakes, and warns of names like "the left-hand gate" that only hold one way. It
   also warns of two alternatives that leave a junction on the same bearing.
 

@@ -15,6 +15,7 @@ fn expect_agreement(sketch: Sketch, wish: Wish) -> Text {
       is_reversed: each.is_reversed,
       from: each.from,
       to: each.to,
+      max_day: each.max_day,
     }
 
     printed = write(described, itinerary.plan(described, choices)) catch Refusal(e) { e.message }
@@ -35,9 +36,10 @@ fn try_small_trail(seed: u64) -> Text {
   main_legs = rng.between(1, 8)
   sketch = sketches.generate(edit rng, main_legs, detours: 4)
   whole = model.some_wish(edit rng, sketch)
-  [whole, model.some_section(edit rng, sketch, whole)]
-    .map(wish => expect_agreement(sketch, wish))
-    .join("\n")
+  section = model.some_section(edit rng, sketch, whole)
+  var wishes: List<Wish> = [whole, section]
+  for wish in [whole, section] { wishes.push(model.some_limit(edit rng, sketch, wish)) }
+  wishes.map(wish => expect_agreement(sketch, wish)).join("\n")
 }
 
 test "the cards agree with a plain model, out and home" (seed: u64) { _ = try_small_trail(seed) }
@@ -53,7 +55,7 @@ test "the trails that are compared with the model bring up every kind of line" {
     Leave the lane and|, leave the lane and|ahead or on your left|ahead or on your right
     the main path again|This is the alternative|heading southwest|Via A|; A|3 days, |Day 2 of
     both replace|the first bypasses|that you chose bypasses it|it's on the alternative
-    doesn't end after it begins|the stop "|the alternative "A0" is outside
+    doesn't end after it begins|the stop "|the alternative "A0" is outside|no beds in the
     """
   expect phrases.split_in(ascii_set("|\n")).filter(phrase => not seen.contains(phrase)).is_empty()
 }

@@ -2,10 +2,11 @@
 import ./alternatives { Alternative, Overlap }
 import ./directions { Day, bounds_of, legs_in, moves_in }
 import ./names
-import ./nights
+import ./nights { Stretch }
 import ./route { JunctionId, Leg, leads }
 import ./sections
 import ./trail { Trail }
+import ./units
 
 pub data Choices {
   via: List<Text> = [],
@@ -13,6 +14,7 @@ pub data Choices {
   is_reversed: Bool = false,
   from: Text? = none,  // The section's ends, in walking order. They default to the route's own.
   to: Text? = none,
+  max_day: Int? = none,  // In meters.
 }
 
 // The junctions that a walker's choices name.
@@ -126,7 +128,8 @@ pub fn plan(trail: Trail, choices: Choices) -> Itinerary {
   claim if has_overlap(trail, choices.via) { fails }
 
   // Nothing else is, except for a name that's unknown or outside the section, or an empty section.
-  claim succeeds == is_walkable(trail, choices)
+  claim if succeeds { is_walkable(trail, choices) }
+  claim if is_walkable(trail, choices) and choices.max_day is none { succeeds }
 
   // The days are the chosen section, reversed exactly when that was asked for.
   claim if succeeds {
@@ -146,7 +149,7 @@ pub fn plan(trail: Trail, choices: Choices) -> Itinerary {
     directions.follows(moves_in(result.days), legs_in(result.days), trail.junctions)
   }
 
-  claim if succeeds {
+  claim if succeeds and choices.max_day is none {
     nights.breaks_at(bounds_of(result.days), legs_in(result.days), ids_of(trail, choices.stops))
   }
 
@@ -172,7 +175,15 @@ pub fn plan(trail: Trail, choices: Choices) -> Itinerary {
   }
 
   check_section(trail, legs, places, chosen)
-  days = directions.day_by_day(legs, trail.junctions, nights.at_stops(legs, places.stops))
+  bounds = if choices.max_day is some(limit) {
+    nights.with_limit(legs, trail.junctions, places.stops, limit) catch e {
+      fail explain_lack_of_beds(trail, e)
+    }
+  } else {
+    nights.at_stops(legs, places.stops)
+  }
+
+  days = directions.day_by_day(legs, trail.junctions, bounds)
   prove legs_in(days) == legs
   Itinerary { via, days }
 }
@@ -345,4 +356,9 @@ fn explain_overlap(trail: Trail, overlap: Overlap) -> Refusal {
   }
 
   Refusal { message: "\"{first.name}\" and \"{second.name}\" can't both be chosen: {reason}" }
+}
+
+fn explain_lack_of_beds(trail: Trail, stretch: Stretch) -> Refusal {
+  ends = "{trail.name_of(stretch.from)} and {trail.name_of(stretch.to)}"
+  Refusal { message: "no beds in the {units.distance(stretch.meters)} between {ends}" }
 }

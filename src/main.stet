@@ -9,6 +9,7 @@ import ./partings
 import ./reader
 import ./statements
 import ./trail { Trail }
+import ./units { DayLimit }
 import ./wording
 
 // Turns one description of a trail into walking directions, in either direction.
@@ -18,11 +19,12 @@ type Command =
   | check(file: cli.File)               // look for mistakes, and for words that only hold one way
 
 data CardOptions {
-  via: List<Text>,   // take this alternative
-  stop: List<Text>,  // spend a night at this place
-  reverse: Bool,     // walk from the trail's end to its start
-  from: Text?,       // set out from this place
-  to: Text?,         // finish at this place
+  via: List<Text>,     // take this alternative
+  stop: List<Text>,    // spend a night at this place
+  reverse: Bool,       // walk from the trail's end to its start
+  from: Text?,         // set out from this place
+  to: Text?,           // finish at this place
+  max_day: DayLimit?,  // add nights at beds, so that no day is longer than this
 }
 
 Command is cli.Cli
@@ -32,7 +34,8 @@ CardOptions is cli.Cli {
   stop as "--stop PLACE",
   reverse as "-r --reverse",
   from as "--from PLACE",
-  to as "--to PLACE"
+  to as "--to PLACE",
+  max_day as "--max-day KM"
 }
 
 data Failure { exit_code: u8, message: Text }
@@ -70,6 +73,7 @@ fn write_cards(trail: Trail, options: CardOptions) -> Text {
     is_reversed: options.reverse,
     from: options.from,
     to: options.to,
+    max_day: options.max_day?.meters,
   }
 
   // The options reach the plan as they were given, and its cards come back untouched.
@@ -85,6 +89,7 @@ fn write_cards(trail: Trail, options: CardOptions) -> Text {
     is_reversed: options.reverse,
     from: options.from,
     to: options.to,
+    max_day: options.max_day?.meters,
   }
 
   planned = itinerary.plan(trail, choices) catch e {

@@ -10,6 +10,7 @@ pub data Wish {
   is_reversed: Bool = false,
   from: Text? = none,
   to: Text? = none,
+  max_day: Int? = none,
 }
 
 pub fn Wish.turned_around(self) -> Wish {
@@ -108,6 +109,14 @@ pub fn some_section(edit rng: Rng, sketch: Sketch, wish: Wish) -> Wish {
   narrowed
 }
 
+// Adds a limit, which is often exactly as long as some run of hops, or a meter short of it.
+pub fn some_limit(edit rng: Rng, sketch: Sketch, wish: Wish) -> Wish {
+  hops = walk_out(sketch, wish.via) else return wish
+  start = rng.below(hops.size)
+  meters = hops[start..rng.between(start + 1, hops.size)].sum(hop => hop.meters)
+  Wish { ..wish, max_day: max(meters - rng.below(2), 1) }
+}
+
 // The degrees from one heading to another, which are negative to the left.
 fn swing(arriving: Int, leaving: Int) -> Int {
   radians = F64(leaving - arriving).to_radians()
@@ -172,9 +181,13 @@ fn heading(bearing: Int) -> Text {
 
 pub fn km(meters: Int) -> Text { (F64(meters) / 1000.0).to_fixed(3) }
 
+fn distance(meters: Int) -> Text {
+  if meters < 1000 { "{meters} m" } else { "{F64(meters) / 1000.0} km" }
+}
+
 pub fn totals(hops: [Hop]) -> Text {
   (meters, up, down) = (hops.sum(h => h.meters), hops.sum(h => h.up), hops.sum(h => h.down))
-  var parts: List<Text> = [if meters < 1000 { "{meters} m" } else { "{F64(meters) / 1000.0} km" }]
+  var parts: List<Text> = [distance(meters)]
   if up > 0 { parts.push("up {up} m") }
   if down > 0 { parts.push("down {down} m") }
   parts.join(", ")
@@ -278,36 +291,56 @@ pub fn best_days(gaps: [Int], limit: Int, fixed: [Int]) -> List<Int>? {
     .first()
 }
 
-// Each case is named after words that the refusal has in it.
-pub table Refused | words: Str {
-  overlap         | "can't both be chosen"
-  missed_place    | "isn't on your route"
-  back_to_front   | "--reverse"
-  outside         | "is outside your section"
-}
+// The refusal has these words in it.
+pub data Refused { words: Text }
+
+const overlap = Refused { words: "can't both be chosen" }
+const missed_place = Refused { words: "isn't on your route" }
+const back_to_front = Refused { words: "--reverse" }
+const outside = Refused { words: "is outside your section" }
 
 // The hops are those of the whole route, in walking order.
 fn section_of(sketch: Sketch, hops: [Hop], wish: Wish) -> List<Hop> {
   names = visits(sketch, hops)
   var start = 0, end = hops.size
-  if wish.from is some(from) { start = names.find(from) else fail Refused.missed_place }
+  if wish.from is some(from) { start = names.find(from) else fail missed_place }
   if wish.to is some(to) {
-    end = names.find_last_where(name => name == to) else fail Refused.missed_place
+    end = names.find_last_where(name => name == to) else fail missed_place
   }
 
-  if not wish.stops.all(stop => names.has(stop)) { fail Refused.missed_place }
-  if end <= start { fail Refused.back_to_front }
+  if not wish.stops.all(stop => names.has(stop)) { fail missed_place }
+  if end <= start { fail back_to_front }
   copy hops[start..end]
 }
 
+// Returns how far the walker has come at the end of each day.
+fn nights_of(sketch: Sketch, hops: [Hop], wish: Wish) -> List<Int> {
+  names = visits(sketch, hops)
+  marks = List.filled_by(names.size, at => hops[..at].sum(hop => hop.meters))
+  var stops: List<Int> = [0, hops.size]
+  for stop in wish.stops { stops.push(names.find(stop) else fail outside) }
+  limit = wish.max_day else return stops.map(at => marks[at])
+
+  beds = sketch.spots.filter(spot => spot.has_beds).map(spot => spot.name)
+  halts = List.filled_by(names.size, at => at).filter(at => stops.has(at) or beds.has(names[at]))
+  gaps = List.filled_by(halts.size - 1, i => marks[halts[i + 1]] - marks[halts[i]])
+  days = best_days(gaps, limit, stops.filter_map(at => halts.find(at))) else {
+    i = gaps.find_where(gap => gaps.all(other => other <= gap)) else panic("one is the longest")
+    ends = "{names[halts[i]]} and {names[halts[i + 1]]}"
+    fail Refused { words: "no beds in the {distance(gaps[i])} between {ends}" }
+  }
+
+  List.filled_by(days.size, day => days[..day + 1].sum())
+}
+
 pub fn cards(sketch: Sketch, wish: Wish) -> Text {
-  out = walk_out(sketch, wish.via) else fail Refused.overlap
+  out = walk_out(sketch, wish.via) else fail overlap
   hops = section_of(sketch, if wish.is_reversed { backward(out) } else { out }, wish)
-  if not wish.via.all(name => hops.any(hop => hop.path == name)) { fail Refused.outside }
+  if not wish.via.all(name => hops.any(hop => hop.path == name)) { fail outside }
   exits = sketch.exits()
 
-  var days: List<List<Stage>> = [[]], unreached = Set.of(wish.stops)
-  _ = unreached.swap_remove(sketch.spots[hops[0].from].name)
+  nights = nights_of(sketch, hops, wish)
+  var days: List<List<Stage>> = [[]], walked = 0
   for index, hop in hops {
     before = hops.get(index - 1)
     days[days.size - 1].push(Stage {
@@ -320,12 +353,9 @@ pub fn cards(sketch: Sketch, wish: Wish) -> Text {
       is_new_path: hop.path != (before?.path else ""),
     })
 
-    name = sketch.spots[hop.to].name
-    if unreached.has(name) and index < hops.size - 1 { days.push([]) }
-    _ = unreached.swap_remove(name)
+    walked += hop.meters
+    if nights.has(walked) and index < hops.size - 1 { days.push([]) }
   }
-
-  if not unreached.is_empty() { fail Refused.outside }
 
   var text = "T\n", paths = hops.map(hop => hop.path).filter(path => path != "")
   paths.dedup()

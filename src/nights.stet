@@ -1,6 +1,11 @@
 // Decides where the walker sleeps. A plan is given by its bounds: the position of each day's first
 // leg, and then the number of legs.
 import ./route { JunctionId, Leg }
+import ./stages { Halt }
+import ./trail { Junction }
+
+// The walk from one bed, stop or end to the next.
+pub data Stretch { from: JunctionId, to: JunctionId, meters: Int }
 
 // Says whether the bounds divide all the legs into days, none of which is empty.
 pub spec fn divides(bounds: [Int], leg_count: Int) -> Bool {
@@ -36,4 +41,41 @@ pub fn at_stops(legs: [Leg], stops: [JunctionId]) -> List<Int> {
 
   bounds.push(legs.size)
   bounds
+}
+
+// Adds nights at beds so that no day is over the limit. If no plan fits, it fails with the longest
+// stretch.
+pub fn with_limit(
+  legs: [Leg],
+  junctions: [Junction],
+  stops: [JunctionId],
+  limit: Int,
+) -> List<Int> {
+  proved require legs.size > 0
+
+  halts = halts_along(legs, junctions, stops)
+  longest = stages.longest_gap(halts)
+  (start, end) = (halts[longest], halts[longest + 1])
+  meters = end.mark - start.mark
+  if meters > limit {
+    fail Stretch { from: legs[start.at].from, to: legs[end.at - 1].to, meters }
+  }
+
+  stages.choose(halts, limit).map(position => halts[position].at)
+}
+
+// Returns the two ends, the stops, and each visit to a junction with beds.
+fn halts_along(legs: [Leg], junctions: [Junction], stops: [JunctionId]) -> List<Halt> {
+  proved require legs.size > 0
+
+  fixed = Set.of(at_stops(legs, stops))
+  var halts = List<Halt>(), mark = 0
+  for at, leg in legs {
+    is_fixed = fixed.has(at)
+    if is_fixed or junctions[leg.from].has_beds { halts.push(Halt { at, mark, is_fixed }) }
+    mark += leg.meters
+  }
+
+  halts.push(Halt { at: legs.size, mark, is_fixed: true })
+  halts
 }

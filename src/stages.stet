@@ -4,7 +4,7 @@
 pub data Halt {
   at: Size,        // How many legs come before it.
   mark: Int,       // How many meters do.
-  is_fixed: Bool,  // It's one of the walker's own stops, so no day goes past it.
+  is_fixed: Bool,  // It's an end or one of the walker's own stops, so no day goes past it.
 }
 
 // The best way from a halt to the last one.
@@ -13,6 +13,18 @@ data Onward {
   days: Size,
   // The sum of the squares of its days' meters, which is at most the total's square.
   squares: i128,
+}
+
+// Returns the position of the halt that's farthest from the next, and the first if they tie.
+pub fn longest_gap(halts: [Halt]) -> Size {
+  var longest = 0
+  for from in 1..halts.size - 1 {
+    if halts[from + 1].mark - halts[from].mark > halts[longest + 1].mark - halts[longest].mark {
+      longest = from
+    }
+  }
+
+  longest
 }
 
 // Returns the positions of the halts where the days begin and end, from the first to the last.
