@@ -64,6 +64,31 @@ pub spec fn is_no_worse(marks: [Int], other: [Int]) -> Bool {
   marks.size < other.size or (marks.size == other.size and squares(marks) <= squares(other))
 }
 
+pub proof fn no_gap_is_over_the_limit(chosen: [Int], halts: [Halt], end: Int, limit: Int) {
+  require are_in_order(halts), reaches(chosen, halts, end, limit)
+
+  claim every from in 0..end { gap(halts, from) <= limit }
+
+  last = chosen.size - 1
+  if last > 0 {
+    no_gap_is_over_the_limit(chosen[..last], halts, chosen[last - 1], limit)
+  }
+}
+
+pub proof fn no_fixed_halt_is_passed(chosen: [Int], halts: [Halt], end: Int, limit: Int) {
+  require reaches(chosen, halts, end, limit)
+
+  claim every j in 0..chosen.size, i in 0..j { chosen[i] < chosen[j] }
+  claim every k in 0..end {
+    if halts[k].is_fixed { chosen.has(k) }
+  }
+
+  last = chosen.size - 1
+  if last > 0 {
+    no_fixed_halt_is_passed(chosen[..last], halts, chosen[last - 1], limit)
+  }
+}
+
 // Returns the position of the halt that's farthest from the next, and the first if they tie.
 pub fn longest_gap(halts: [Halt]) -> Size {
   proved require halts.size >= 2
