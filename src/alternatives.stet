@@ -7,6 +7,7 @@ pub data Alternative { name: Text, start: JunctionId, end: JunctionId, legs: Lis
   where start <= end,
     legs.size > 0,
     legs[0].from == start,
+    legs[0].alternative == name,
     legs[legs.size - 1].to == end,
     every i in 1..legs.size { legs[i - 1].to == legs[i].from }
 

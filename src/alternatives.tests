@@ -5,7 +5,9 @@ fn leg(from: JunctionId, to: JunctionId) -> Leg {
 fn main_path() -> MainPath { List.filled_by(4, i => leg(i, i + 1)) }
 
 fn by_way_of(middle: JunctionId, start: JunctionId, end: JunctionId) -> Alternative {
-  Alternative { name: "{middle}", start, end, legs: [leg(start, middle), leg(middle, end)] }
+  name = "{middle}"
+  legs = [leg(start, middle), leg(middle, end)].map(each => Leg { ..each, alternative: name })
+  Alternative { name, start, end, legs }
 }
 
 fn visits(chosen: [Alternative]) -> List<JunctionId> {

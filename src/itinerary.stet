@@ -17,6 +17,9 @@ pub data Choices {
   max_day: Int? = none,  // In meters.
 }
 
+// What the walker covers, in walking order.
+data Section { via: List<Text>, legs: List<Leg>, stops: List<JunctionId> }
+
 // The junctions that a walker's choices name.
 data Places { from: JunctionId, to: JunctionId, stops: List<JunctionId> }
 
@@ -32,6 +35,10 @@ fn id_of_place(trail: Trail, name: Str) -> JunctionId? { place_index(trail).find
 spec fn is_chosen(trail: Trail, via: [Text], position: Int) -> Bool {
   opaque
   any name in via { position_of_alternative(trail, name) == position }
+}
+
+spec fn are_known(trail: Trail, via: [Text]) -> Bool {
+  every name in via { position_of_alternative(trail, name) is not none }
 }
 
 spec fn chosen_positions(trail: Trail, via: [Text]) -> [Int] {
@@ -113,7 +120,7 @@ spec fn walks_each(legs: [Leg], chosen: [Alternative]) -> Bool {
 spec fn is_walkable(trail: Trail, choices: Choices) -> Bool {
   (out, section) = (walk_out(trail, choices.via), section_out(trail, choices))
   not has_overlap(trail, choices.via)
-    and (every name in choices.via { position_of_alternative(trail, name) is not none })
+    and are_known(trail, choices.via)
     and is_end_on_route(trail, choices.from, out)
     and is_end_on_route(trail, choices.to, out)
     and section.size > 0
@@ -127,9 +134,18 @@ pub fn plan(trail: Trail, choices: Choices) -> Itinerary {
   // Every overlapping choice is refused, whichever of the two was given first.
   claim if has_overlap(trail, choices.via) { fails }
 
-  // Nothing else is, except for a name that's unknown or outside the section, or an empty section.
+  // Nothing else is, except for a name that's unknown or outside the section, an empty section, or
+  // a limit that no plan fits.
   claim if succeeds { is_walkable(trail, choices) }
   claim if is_walkable(trail, choices) and choices.max_day is none { succeeds }
+
+  claim if find_section(trail, choices) returns section and choices.max_day is some(limit) {
+    every other: List<Int> {
+      if nights.fits(other, section.legs, trail.junctions, section.stops, limit) {
+        succeeds and nights.is_no_worse(bounds_of(result.days), other, section.legs)
+      }
+    }
+  }
 
   // The days are the chosen section, reversed exactly when that was asked for.
   claim if succeeds {
@@ -153,6 +169,11 @@ pub fn plan(trail: Trail, choices: Choices) -> Itinerary {
     nights.breaks_at(bounds_of(result.days), legs_in(result.days), ids_of(trail, choices.stops))
   }
 
+  claim if succeeds and choices.max_day is some(limit) {
+    spec stops = ids_of(trail, choices.stops)
+    nights.fits(bounds_of(result.days), legs_in(result.days), trail.junctions, stops, limit)
+  }
+
   claim if succeeds {
     every day in result.days { directions.is_well_folded(day) }
   }
@@ -162,9 +183,61 @@ pub fn plan(trail: Trail, choices: Choices) -> Itinerary {
     result.via == if choices.is_reversed { listed.reversed() } else { listed }
   }
 
+  Section { via, legs, stops } = find_section(trail, choices)
+  bounds = if choices.max_day is some(limit) {
+    nights.with_limit(legs, trail.junctions, stops, limit) catch e {
+      fail explain_lack_of_beds(trail, e)
+    }
+  } else {
+    nights.at_stops(legs, stops)
+  }
+
+  days = directions.day_by_day(legs, trail.junctions, bounds)
+  prove legs_in(days) == legs
+  Itinerary { via, days }
+}
+
+fn find_section(trail: Trail, choices: Choices) -> Section {
+  spec whole = walk_out(trail, choices.via)
+  spec out = section_out(trail, choices)
+
+  claim succeeds == is_walkable(trail, choices)
+  claim if succeeds {
+    if choices.is_reversed { route.retraces_all(result.legs, out) } else { result.legs == out }
+  }
+
+  claim if succeeds {
+    result.legs.size > 0 and leads(result.legs, origin(trail, choices), destination(trail, choices))
+  }
+
+  claim if succeeds { result.stops == ids_of(trail, choices.stops) }
+  claim if succeeds {
+    spec listed = chosen_by(trail, choices.via).map(each => each.name)
+    result.via == if choices.is_reversed { listed.reversed() } else { listed }
+  }
+
+  // A walker who names no end gets the whole route, with every alternative that they chose.
+  claim if choices.from is none
+      and choices.to is none
+      and not has_overlap(trail, choices.via)
+      and are_known(trail, choices.via)
+      and are_on_route(trail, choices.stops, whole) {
+    succeeds and out == whole
+  }
+
   chosen = find_alternatives(trail, choices.via)
+  prove are_known(trail, choices.via) and chosen == chosen_by(trail, choices.via)
   proof choosing_keeps_order_and_overlaps(trail, choices.via)
   var legs = alternatives.splice(trail.main, chosen) catch e { fail explain_overlap(trail, e) }
+  prove legs == whole
+  prove every each in chosen { whole.has(each.legs[0]) }
+  prove walks_each(whole, chosen)
+  proof sections.only_keeps_legs(whole, origin(trail, choices), destination(trail, choices))
+  proof sections.only_keeps_legs(whole, destination(trail, choices), origin(trail, choices))
+  prove every id: JunctionId {
+    if passes(out, id) { passes(whole, id) }
+  }
+
   places = find_places(trail, legs, choices)
   var via = chosen.map(each => each.name)
   if choices.is_reversed {
@@ -174,18 +247,26 @@ pub fn plan(trail: Trail, choices: Choices) -> Itinerary {
     legs = sections.cut(legs, places.from, places.to)
   }
 
+  prove if choices.is_reversed { route.retraces_all(legs, out) } else { legs == out }
+  proof if choices.is_reversed { retracing_passes_the_same(legs, out, chosen) }
+  proof stops_are_passed(trail, choices.stops, out)
   check_section(trail, legs, places, chosen)
-  bounds = if choices.max_day is some(limit) {
-    nights.with_limit(legs, trail.junctions, places.stops, limit) catch e {
-      fail explain_lack_of_beds(trail, e)
-    }
-  } else {
-    nights.at_stops(legs, places.stops)
-  }
+  Section { via, legs, stops: places.stops }
+}
 
-  days = directions.day_by_day(legs, trail.junctions, bounds)
-  prove legs_in(days) == legs
-  Itinerary { via, days }
+proof fn retracing_passes_the_same(home: [Leg], out: [Leg], chosen: [Alternative]) {
+  require route.retraces_all(home, out)
+
+  claim every id: JunctionId { passes(home, id) == passes(out, id) }
+  claim walks_each(home, chosen) == walks_each(out, chosen)
+
+  prove every i in 0..out.size { route.retraces(home[out.size - 1 - i], out[i]) }
+}
+
+proof fn stops_are_passed(trail: Trail, stops: [Text], legs: [Leg]) {
+  require every name in stops { id_of_place(trail, name) is not none }
+
+  claim are_on_route(trail, stops, legs) == every id in ids_of(trail, stops) { passes(legs, id) }
 }
 
 // Compares the two plans that a walker gets for one section, wherever they stop.
@@ -194,7 +275,8 @@ pub proof fn the_walk_home_mirrors_the_walk_out(trail: Trail, there: Choices, ba
   require there.from == back.to, there.to == back.from
 
   claim if plan(trail, there) returns out and plan(trail, back) returns home {
-    directions.mirrors(home.days, out.days)
+    route.retraces_all(legs_in(home.days), legs_in(out.days))
+      and directions.mirrors(home.days, out.days)
   }
 
   if plan(trail, there) returns out and plan(trail, back) returns home {
@@ -226,7 +308,7 @@ proof fn choosing_keeps_order_and_overlaps(trail: Trail, via: [Text]) {
 
 // Returns each one once, in the trail's order.
 fn find_alternatives(trail: Trail, typed: [Text]) -> List<Alternative> {
-  claim succeeds == every name in typed { position_of_alternative(trail, name) is not none }
+  claim succeeds == are_known(trail, typed)
   claim if succeeds { result == chosen_by(trail, typed) }
 
   index = alternative_index(trail)
