@@ -68,10 +68,6 @@ proof fn a_day_lies_between_its_bounds(days: [Day], d: Int) {
 
   claim 0 <= bounds[d] <= bounds[d + 1] <= moves_in(days).size
   claim moves_of(days[d]) == moves_in(days)[bounds[d]..bounds[d + 1]]
-
-  prove days == days[..d + 1] + days[d + 1..]
-  prove moves_in(days) == moves_in(days[..d + 1]) + moves_in(days[d + 1..])
-  prove moves_in(days[..d + 1]) == moves_in(days[..d]) + moves_of(days[d])
 }
 
 spec fn sets_out_from(day: Day, id: Int) -> Bool {
@@ -104,11 +100,8 @@ proof fn no_stop_is_passed(days: [Day], stops: [JunctionId]) {
     }
   } by {
     spec at = legs.find_where(each => each.from == leg.from) else 0
-    prove nights.is_stop(legs, stops, at)
-    prove bounds.has(at)
     spec d = bounds.find(at) else 0
     a_day_lies_between_its_bounds(days, d)
-    prove sets_out_from(days[d], leg.from)
   }
 }
 
@@ -127,8 +120,6 @@ pub proof fn the_walker_sleeps_where_they_chose(days: [Day], stops: [JunctionId]
     moves_of(days[d]).first() is some(move) and stops.has(move.leg.from)
   } by {
     a_day_lies_between_its_bounds(days, d)
-    prove bounds_of(days)[d] < bounds_of(days)[d + 1]
-    prove nights.is_stop(legs_in(days), stops, bounds_of(days)[d])
   }
 }
 
@@ -158,13 +149,11 @@ pub proof fn the_walker_has_a_bed_within_reach(
   no_stop_is_passed(days, stops)
   prove every d in 0..days.size { moves_of(days[d]).sum(move => move.leg.meters) <= limit } by {
     a_day_lies_between_its_bounds(days, d)
-    prove nights.mark_at(legs, bounds[d + 1]) - nights.mark_at(legs, bounds[d]) <= limit
     prove legs[..bounds[d + 1]] == legs[..bounds[d]] + moves_of(days[d]).map(move => move.leg)
   }
 
   prove every d in 1..days.size { can_sleep_before(days[d], junctions, stops) } by {
     a_day_lies_between_its_bounds(days, d)
-    prove bounds[d] < bounds[d + 1]
   }
 }
 
@@ -250,7 +239,6 @@ pub fn day_by_day(legs: [Leg], junctions: [Junction], bounds: [Int]) -> List<Day
     invariant every day in folded, step in day { are_true_moves(step, junctions) }
 
     walked = moves[bounds[d - 1]..bounds[d]]
-    prove are_true_moves(walked, junctions)
     folded.push(fold(walked))
   }
 
@@ -259,7 +247,6 @@ pub fn day_by_day(legs: [Leg], junctions: [Junction], bounds: [Int]) -> List<Day
     forks.is_only_way_ahead(junctions[leg.from].ways.keys(), step[i - 1].leg.arriving, leg.leaving)
   } by {
     spec leg = step[i].leg
-    prove is_true_move(step[i], step[i - 1].leg, junctions)
     forks.no_fork_leaves_one_way_ahead(
       junctions[leg.from].ways.keys(),
       step[i - 1].leg.arriving,

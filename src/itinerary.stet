@@ -259,8 +259,6 @@ proof fn retracing_passes_the_same(home: [Leg], out: [Leg], chosen: [Alternative
 
   claim every id: JunctionId { passes(home, id) == passes(out, id) }
   claim walks_each(home, chosen) == walks_each(out, chosen)
-
-  prove every i in 0..out.size { route.retraces(home[out.size - 1 - i], out[i]) }
 }
 
 proof fn stops_are_passed(trail: Trail, stops: [Text], legs: [Leg]) {

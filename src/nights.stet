@@ -69,7 +69,6 @@ pub fn at_stops(legs: [Leg], stops: [JunctionId]) -> List<Int> {
 
   var bounds: List<Int> = [0], unreached = Set.of(stops)
   for at, leg in legs {
-    invariant bounds.size >= 1 and bounds[0] == 0
     invariant every bound in bounds { 0 <= bound < max(at, 1) }
     invariant every j in 0..bounds.size, i in 0..j { bounds[i] < bounds[j] }
     invariant every k in 1..at { bounds.has(k) == is_stop(legs, stops, k) }
@@ -242,12 +241,10 @@ proof fn a_choice_of_halts_is_a_plan(
   claim stages.marks_of(chosen, halts) == bounds.map(at => mark_at(legs, at))
 
   stages.no_fixed_halt_is_passed(chosen, halts, halts.size - 1, limit)
-  prove divides(bounds, legs.size)
   prove every at in 1..legs.size {
     if is_stop(legs, stops, at) { bounds.has(at) }
   } by {
     spec k = position_of(at, halts)
     prove halts[k].at == at and halts[k].is_fixed
-    prove chosen.has(k)
   }
 }

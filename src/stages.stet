@@ -99,10 +99,6 @@ pub fn longest_gap(halts: [Halt]) -> Size {
 
   var longest = 0
   for from in 1..halts.size - 1 {
-    invariant 0 <= longest < from
-    invariant every k in 0..from { gap(halts, k) <= gap(halts, longest) }
-    invariant every k in 0..longest { gap(halts, k) < gap(halts, longest) }
-
     if halts[from + 1].mark - halts[from].mark > halts[longest + 1].mark - halts[longest].mark {
       longest = from
     }
@@ -129,11 +125,7 @@ pub fn choose(halts: [Halt], limit: Int) -> List<Int> {
     invariant best.size == halts.size and best[last].days == 0 and best[last].squares == 0
     invariant every k in from..last { is_best(best[k], halts, best, k, limit) }
 
-    spec before = best
     best[from] = best_from(halts, best, from, limit)
-    prove every k in from..last { is_best(best[k], halts, best, k, limit) } by {
-      prove is_best(best[k], halts, before, k, limit)
-    }
   }
 
   var chosen: List<Int> = [0], reached = 0
@@ -142,7 +134,6 @@ pub fn choose(halts: [Halt], limit: Int) -> List<Int> {
     invariant best[0].days == chosen.size - 1 + best[reached].days
     invariant best[0].squares == squares(marks_of(chosen, halts)) + best[reached].squares
 
-    prove is_best(best[reached], halts, best, reached, limit)
     reached = best[reached].next
     chosen.push(reached)
     proof last_day_adds_its_square(chosen, halts)
@@ -168,8 +159,9 @@ fn best_from(halts: [Halt], best: [Onward], from: Size, limit: Int) -> Onward {
 
   var found = by_way_of(halts, best, from, from + 1)
   for next in from + 2..halts.size {
-    invariant every k in from + 1..next - 1 { not halts[k].is_fixed }
     invariant is_way(found, halts, best, from, limit)
+
+    // No earlier end for the first day does better.
     invariant every to in from + 1..next { is_no_worse_than(found, halts, best, from, to) }
 
     if halts[next - 1].is_fixed or halts[next].mark - halts[from].mark > limit { break }
@@ -218,8 +210,6 @@ proof fn last_day_adds_its_square(chosen: [Int], halts: [Halt]) {
   claim squares(marks_of(chosen, halts))
     == squares(marks_of(chosen[..last], halts))
       + square(halts[chosen[last]].mark - halts[chosen[last - 1]].mark)
-
-  prove marks_of(chosen, halts)[..last] == marks_of(chosen[..last], halts)
 }
 
 // However a walker gets to `end`, going on from there is no better than the best way from the
@@ -240,9 +230,6 @@ proof fn no_start_beats_the_best(
 
   if other.size > 1 {
     spec before = other[other.size - 2]
-    prove is_day(halts, before, end, limit)
     no_start_beats_the_best(other[..other.size - 1], halts, best, before, limit)
-    last_day_adds_its_square(other, halts)
-    prove is_no_worse_than(best[before], halts, best, before, end)
   }
 }
