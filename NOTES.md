@@ -49,6 +49,7 @@ None.
   junction are walked in the file's order, and in the opposite order on the way home.
 - A section runs from the first visit to `--from` until the last visit to `--to`, in walking order. So
   a chosen side trip at either end is walked, and is the whole section if both ends are its junction.
+- If `--from`, `--to` or `--max-day` is given twice, the last one counts.
 - A section's first card opens as at the trail's start: there's no way that the walker came in by.
 - Refused, by name: an end that's unknown or off the route, a stop outside the section, and a chosen
   alternative with no walk in it. So is a section that doesn't end after it begins, which mentions

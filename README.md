@@ -87,13 +87,18 @@ each typed name as it was matched. They cover the runs that finish, and don't ru
 
 Proved of the plan that the cards are made from:
 - A choice is refused exactly when two of its alternatives overlap, in whatever order they're given,
-  or a name is unknown, or a stop isn't on the route.
-- Otherwise the days are the main path with the chosen alternatives in place of their stretches,
-  once and in order, from end to end with no gap. It's reversed exactly when you ask for that.
-- The walk home is as long as the walk out to the meter, swaps climb with descent, mirrors every
-  turn, and has each landmark at the same spot on the other side.
-- A day ends on first reaching each stop and at the end of the route, and nowhere else. No day is
-  empty, so a stop where the route begins adds none.
+  or a name is unknown, or an end isn't on the route, or the section doesn't end after it begins, or a
+  stop or a whole alternative is outside it, or no plan fits `--max-day`.
+- Otherwise the route is the main path with the chosen alternatives in place of their stretches. The
+  days are that route from the first visit to `--from` until the last visit to `--to`, once and in
+  order, with no gap. With neither, they're all of it. It's reversed exactly when you ask for that.
+- The walk home, with the section's ends swapped, retraces the same ground. It's as long as the walk
+  out to the meter, swaps climb with descent, mirrors every turn, and has each landmark at the same
+  spot on the other side.
+- A day ends on first reaching each stop within the section, and at the section's end. Without
+  `--max-day`, it ends nowhere else. No day is empty, so a stop where you set out adds none.
+- With `--max-day`, no day is longer than the limit, and every other night is at a junction with beds.
+  No plan that fits has fewer days, or as many with a smaller sum of the squares of their meters.
 - A turn to the right is clockwise, and one to the left is counterclockwise. It's called straight on,
   "bear", "turn", "turn sharp" or "turn back" by the angles in NOTES.md.
 - A fork is found exactly when a way on another bearing is within 60° of ahead as you set out or go
@@ -114,11 +119,14 @@ Proved of the cards' text:
   its distance. It names the way to take, or if that has no name, the way to leave.
 
 Checked on every run: that the paths which were read join up, that each landmark lies along its
-walk, and that the alternatives are in order and end on the main path.
+walk, and that the alternatives are in order, end on the main path and begin with a walk of their own.
 
 Only tested:
-- That the trail is what its file says, including its `side` lines, and which mistakes are refused.
-- Matching a typed name, and reading the command line.
+- That the trail is what its file says, including its `side` and `beds` lines, and which mistakes are
+  refused.
+- Matching a typed name, and reading the command line, including the kilometers of `--max-day`.
+- That a tie between equally even plans goes to the longest first day, and which stretch is named
+  when no plan fits.
 - The rest of the text: the order of cards and lines, that there are no others, how a distance is
   written, each step's totals, the heading on leaving, and the names of ways, alternatives and
   places, except where the list above has them. That includes the line for leaving a named way
@@ -127,5 +135,7 @@ Only tested:
 - Printing, exit codes, the wording of refusals, `list` and `check`.
 
 The whole output of `cards` is compared with a plain model, src/model.tests, out and home, on
-generated trails that have every kind of line. So are `check`'s warnings of shared stretches.
-test/large.sh runs a trail of 100,000 legs.
+generated trails that have every kind of line, with and without a section and a limit. The model
+tries every way to place the nights. It also gives `check`'s warnings of shared stretches.
+test/large.sh runs a trail of 100,000 legs, and test/beds.sh plans nights among 5,000 beds, which
+takes about 0.1 s at most. That time grows with the number of beds times the number within a day's walk.
