@@ -1,7 +1,10 @@
 # Notes
 
 ## Open questions
-None.
+- Should a short card keep the line for leaving a named way where there's another way to go? The
+  ticket for `--brief` leaves off all the small print, but at such a junction that's the only line, and
+  rule 7 asks for one. Without "Leave the N-135 and continue straight.", a walker could stay on the
+  road. So those lines are kept for now. To drop them, limit rule 7 to the full card.
 
 ## Rules that must always hold
 1. On the walk home, every left is a right and every climb is a descent.
@@ -14,22 +17,27 @@ None.
 6. My cards cover my whole section, once and in order. A day ends at each stop of mine, at each night
    that `--max-day` adds and at the section's end, and nowhere else.
 7. If I must leave a named way where there's another way to go, my card has a line there, in either
-   direction.
+   direction, even with `--brief`.
 8. When my card says "bear", it tells my way apart from every way that's straight on or turns to the
    same side.
 9. With `--max-day`, no day is longer than my limit, and every night is at a bed or at a stop of mine.
 10. I'm refused for lack of beds only if no plan fits, and no plan that fits has fewer days than mine.
 11. Walking my section home, with its ends swapped, retraces exactly the same ground.
+12. Every line of a short card is on the full card too, word for word and in the same order.
+13. `--brief` never changes my route, my nights or my totals.
 
 ## Other rules
 - A change of heading is straight on up to 20°, "bear" up to 60°, "turn" up to 120°, "turn sharp" up
   to 179°, and "turn back" at 180°.
 - A junction is folded if the walker goes straight on, no other way could be mistaken for theirs,
   they don't sleep there, and no chosen alternative begins or ends. Its landmarks and villages are
-  still listed, under the folded step.
+  still listed on the full card, under the folded step.
 - A folded junction that leads onto another named way says "Continue on" it. One that leads from a
   named way onto one with no name says "Leave the N-135 and continue straight", if it has any way out
   besides the walker's and the one they came by. Alternatives count, chosen or not.
+- `--brief` leaves off each step's "Walk …" line and the small print under it, but for the lines that
+  rule 7 needs. Those stay whole and set in, as in "Pass through Borda and continue on the track."
+  A line is left off if the way before had no name, or if the junction has no other way to go.
 - A junction that isn't folded doesn't name the way that's left. So after a night where the trail
   leaves the N-135, straight on, the card says only "Leave Borda heading north (5°)".
 - Going straight on, any other way within 60° of straight ahead makes a fork. On a turn, any other
