@@ -9,6 +9,7 @@ in either direction.
     out/bothways cards examples/navarra.trail --via "Arga riverside" --stop Zubiri
     out/bothways cards examples/navarra.trail --via "Erro road" --stop Larrasoaña --reverse
     out/bothways cards examples/navarra.trail --from Espinal --to Pamplona --max-day 22.5
+    out/bothways cards examples/navarra.trail --max-day 25 --brief
     out/bothways check examples/navarra.trail
 
 - `list` shows the places and which have beds, and the alternatives and which can't be chosen together.
@@ -16,6 +17,9 @@ in either direction.
   `--from` and `--to` keep to one section. `--from` is where you set out, with `--reverse` too.
   `--max-day` adds nights at beds, so that no day is over that many kilometers. It takes the fewest
   days, and makes them as even as it can. If no plan fits, it names the longest stretch with no beds.
+  `--brief` prints short cards for a pocket, without each step's "Walk …" line and the small print
+  under it. A line of small print stays only where you must leave a named way, and there's another
+  way to go.
 - `check` looks for mistakes, and warns of names like "the left-hand gate" that only hold one way. It
   also warns of two alternatives that leave a junction on the same bearing.
 

@@ -8,10 +8,14 @@ import ./trail { Trail }
 import ./units
 
 // A line of a card. Its mark is the distance walked that day, in meters.
-data Row { mark: Int?, text: Text }
+data Row {
+  mark: Int?,
+  text: Text,
+  is_detail: Bool = false,  // It only describes the walk, so a short card leaves it off.
+}
 
-pub fn write(trail: Trail, itinerary: Itinerary) -> Text {
-  claim every day in itinerary.days { result.contains(card(trail, day)) }
+pub fn write(trail: Trail, itinerary: Itinerary, is_brief: Bool = false) -> Text {
+  claim every day in itinerary.days { result.contains(card(trail, day, is_brief)) }
 
   // Nobody sets out with another day's card: each has its own day's number.
   claim if itinerary.days.size > 1 {
@@ -22,7 +26,7 @@ pub fn write(trail: Trail, itinerary: Itinerary) -> Text {
           + " of "
           + signed_decimal(itinerary.days.size)
           + ": "
-          + card(trail, day)
+          + card(trail, day, is_brief)
       )
     }
   }
@@ -34,12 +38,12 @@ pub fn write(trail: Trail, itinerary: Itinerary) -> Text {
   days = itinerary.days
   var text = "{trail.title}\n"
   if not itinerary.via.is_empty() { text.add("Via {itinerary.via.join("; ")}\n") }
-  if days.size == 1 { return "{text}\n{card(trail, days[0])}" }
+  if days.size == 1 { return "{text}\n{card(trail, days[0], is_brief)}" }
 
   totals = route.totals(legs_of_all(days))
   text.add("{days.size} days, {units.summary(totals)}\n")
   for index, day in days {
-    text.add("\nDay {index + 1} of {days.size}: {card(trail, day)}")
+    text.add("\nDay {index + 1} of {days.size}: {card(trail, day, is_brief)}")
   }
 
   text
@@ -57,16 +61,20 @@ fn legs_of_all(days: [Day]) -> List<Leg> {
   days.flat_map(day => legs_of(day))
 }
 
-fn card(trail: Trail, steps: Day) -> Text {
+fn card(trail: Trail, steps: Day, is_brief: Bool) -> Text {
   // The day's own length, climb and descent stand above its rows.
   claim result.ends_with(
-    "\n" + units.summary(route.totals(legs_of(steps))) + "\n\n" + lay_out(rows_of(trail, steps))
+    "\n"
+      + units.summary(route.totals(legs_of(steps)))
+      + "\n\n"
+      + lay_out(rows_of(trail, steps), is_brief)
   )
 
   legs = legs_of(steps)
   start = trail.name_of(legs[0].from)
   end = trail.name_of(legs[legs.size - 1].to)
-  "{start} to {end}\n{units.summary(route.totals(legs))}\n\n{lay_out(rows_of(trail, steps))}"
+  body = lay_out(rows_of(trail, steps), is_brief)
+  "{start} to {end}\n{units.summary(route.totals(legs))}\n\n{body}"
 }
 
 fn rows_of(trail: Trail, steps: Day) -> List<Row> {
@@ -104,7 +112,7 @@ fn rows_of(trail: Trail, steps: Day) -> List<Row> {
     }
 
     rows.append(remarks(step[0]))
-    rows.push(Row { mark: none, text: "Walk {units.summary(totals)}." })
+    rows.push(Row { mark: none, text: "Walk {units.summary(totals)}.", is_detail: true })
     rows.append(sights(trail, step, mark))
     mark += totals.meters
   }
@@ -114,12 +122,14 @@ fn rows_of(trail: Trail, steps: Day) -> List<Row> {
   rows
 }
 
-fn lay_out(rows: [Row]) -> Text {
+fn lay_out(rows: [Row], is_brief: Bool) -> Text {
   claim every row in rows {
-    if row.mark is some(meters) {
-      result.contains("{units.kilometers(meters)}  {row.text}\n")
-    } else {
-      result.contains("  {row.text}\n")
+    if not (is_brief and row.is_detail) {
+      if row.mark is some(meters) {
+        result.contains("{units.kilometers(meters)}  {row.text}\n")
+      } else {
+        result.contains("  {row.text}\n")
+      }
     }
   }
 
@@ -127,6 +137,7 @@ fn lay_out(rows: [Row]) -> Text {
   width = units.kilometers(last_mark).size + 2
   var text = "km".pad_start(width) + "\n"
   for row in rows {
+    if is_brief and row.is_detail { continue }
     mark = row.mark.map(meters => units.kilometers(meters)) else ""
     text.add("{mark.pad_start(width)}  {row.text}\n")
   }
@@ -237,11 +248,12 @@ fn sights(trail: Trail, step: Step, start_mark: Int) -> List<Row> {
     invariant mark == start_mark + step[..index].sum(each => each.leg.meters)
 
     if index > 0 and folded_junction(trail, step[index - 1].leg, move.leg) is some(text) {
-      rows.push(Row { mark, text: "  {text}" })
+      is_detail = not could_miss_the_change(trail, step[index - 1].leg, move.leg)
+      rows.push(Row { mark, text: "  {text}", is_detail })
     }
 
     for landmark in move.leg.landmarks {
-      rows.push(Row { mark: mark + landmark.at, text: "  {passing(landmark)}" })
+      rows.push(Row { mark: mark + landmark.at, text: "  {passing(landmark)}", is_detail: true })
     }
 
     mark += move.leg.meters
@@ -271,6 +283,14 @@ fn folded_junction(trail: Trail, before: Leg, leg: Leg) -> Text? {
   }
 
   if junction.is_place { "Pass through {junction.name}." } else { none }
+}
+
+// Says whether the walker leaves a named way where there's another way to go. Untold, they might
+// take that one, so even a short card keeps the line.
+fn could_miss_the_change(trail: Trail, before: Leg, leg: Leg) -> Bool {
+  not before.way.is_empty()
+    and leg.way != before.way
+    and trail.junctions[leg.from].has_other_way(before, leg)
 }
 
 fn passing(landmark: Landmark) -> Text {

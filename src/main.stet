@@ -14,7 +14,7 @@ import ./wording
 
 // Turns one description of a trail into walking directions, in either direction.
 type Command =
-  | cards(file: cli.File, CardOptions)  // print the cards for a walk
+  | cards(file: cli.File, CardOptions)  // print the cards for a walk, in full or --brief
   | list(file: cli.File)                // list the trail's places and alternatives
   | check(file: cli.File)               // look for mistakes, and for words that only hold one way
 
@@ -25,6 +25,7 @@ data CardOptions {
   from: Text?,         // set out from this place
   to: Text?,           // finish at this place
   max_day: DayLimit?,  // add nights at beds, so that no day is longer than this
+  brief: Bool,         // print short cards, without the lines that only describe the walk
 }
 
 Command is cli.Cli
@@ -35,7 +36,8 @@ CardOptions is cli.Cli {
   reverse as "-r --reverse",
   from as "--from PLACE",
   to as "--to PLACE",
-  max_day as "--max-day KM"
+  max_day as "--max-day KM",
+  brief as "--brief"
 }
 
 data Failure { exit_code: u8, message: Text }
@@ -78,7 +80,7 @@ fn write_cards(trail: Trail, options: CardOptions) -> Text {
 
   // The options reach the plan as they were given, and its cards come back untouched.
   claim if itinerary.plan(trail, asked) returns planned {
-    succeeds and result == cards.write(trail, planned)
+    succeeds and result == cards.write(trail, planned, options.brief)
   } else {
     fails
   }
@@ -96,7 +98,7 @@ fn write_cards(trail: Trail, options: CardOptions) -> Text {
     fail Failure { exit_code: refused, message: e.message }
   }
 
-  cards.write(trail, planned)
+  cards.write(trail, planned, options.brief)
 }
 
 fn output_of(command: Command) -> Text {
