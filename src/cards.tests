@@ -18,7 +18,10 @@ fn expect_agreement(sketch: Sketch, wish: Wish) -> Text {
       max_day: each.max_day,
     }
 
-    printed = write(described, itinerary.plan(described, choices)) catch Refusal(e) { e.message }
+    printed = write(described, itinerary.plan(described, choices), each.is_brief) catch Refusal(e) {
+      e.message
+    }
+
     seen.add(printed)
     expected = model.cards(sketch, each) catch refused {
       expect printed.contains(refused.words)
@@ -31,7 +34,7 @@ fn expect_agreement(sketch: Sketch, wish: Wish) -> Text {
   seen
 }
 
-fn try_small_trail(seed: u64) -> Text {
+fn try_small_trail(seed: u64, is_brief: Bool = false) -> Text {
   var rng = random.new(seed)
   main_legs = rng.between(1, 8)
   sketch = sketches.generate(edit rng, main_legs, detours: 4)
@@ -39,7 +42,7 @@ fn try_small_trail(seed: u64) -> Text {
   section = model.some_section(edit rng, sketch, whole)
   var wishes: List<Wish> = [whole, section]
   for wish in [whole, section] { wishes.push(model.some_limit(edit rng, sketch, wish)) }
-  wishes.map(wish => expect_agreement(sketch, wish)).join("\n")
+  wishes.map(wish => expect_agreement(sketch, Wish { ..wish, is_brief })).join("\n")
 }
 
 test "the cards agree with a plain model, out and home" (seed: u64) { _ = try_small_trail(seed) }
@@ -58,6 +61,43 @@ test "the trails that are compared with the model bring up every kind of line" {
     doesn't end after it begins|the stop "|the alternative "A0" is outside|no beds in the
     """
   expect phrases.split_in(ascii_set("|\n")).filter(phrase => not seen.contains(phrase)).is_empty()
+}
+
+test "the short cards agree with the model too" (seed: u64) {
+  _ = try_small_trail(seed, is_brief: true)
+}
+
+test "the short cards that are compared with the model bring up each line that rule 7 keeps" {
+  seen = List.filled_by(300, seed => try_small_trail(u64(seed), is_brief: true)).join("\n")
+  phrases = ["Continue on", "and continue on", "Leave the lane and", ", leave the lane and"]
+  expect phrases.all(phrase => seen.contains(phrase))
+  expect not seen.contains("Walk ") and not seen.contains("cairn")
+}
+
+test "a short card's lines are the full card's, in order, and it has all that isn't a detail" (
+  seed: u64,
+  is_reversed: Bool,
+) {
+  var rng = random.new(seed)
+  sketch = sketches.generate(edit rng, main_legs: 30, detours: 2)
+  wish = model.some_wish(edit rng, sketch)
+  described = reader.read(sketch.file())
+  choices = Choices { via: wish.via, stops: wish.stops, is_reversed }
+  planned = itinerary.plan(described, choices) catch _ { return }
+  (full, short) = (write(described, planned), write(described, planned, is_brief: true))
+
+  kept = short.lines()
+  var matched = 0
+  for line in full.lines() {
+    if kept.get(matched) == line {
+      matched += 1
+    } else {
+      words = line.trim_start()
+      expect words.starts_with("Walk ") or words.contains("    ")
+    }
+  }
+
+  expect matched == kept.size
 }
 
 test "the cards for a very long trail agree with the model" {

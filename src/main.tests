@@ -1125,11 +1125,12 @@ test "the command prints the model's cards, with its options in any order" (
   is_reversed: Bool,
   has_section: Bool,
   has_limit: Bool,
+  is_brief: Bool,
 ) with scenarios {
   var rng = random.new(seed)
   sketch = sketches.generate(edit rng, main_legs: 6, detours: 3)
   wish = {
-    var drawn = model.some_wish(edit rng, sketch)
+    var drawn = Wish { ..model.some_wish(edit rng, sketch), is_brief }
     if has_section { drawn = model.some_section(edit rng, sketch, drawn) }
     if has_limit { drawn = model.some_limit(edit rng, sketch, drawn) }
     if is_reversed { drawn.turned_around() } else { drawn }
@@ -1137,6 +1138,7 @@ test "the command prints the model's cards, with its options in any order" (
 
   var options = wish.via.map(name => "--via {name}") + wish.stops.map(name => "--stop {name}")
   if is_reversed { options.push("--reverse") }
+  if is_brief { options.push("--brief") }
   if wish.from is some(name) { options.push("--from {name}") }
   if wish.to is some(name) { options.push("--to {name}") }
   if wish.max_day is some(meters) { options.push("--max-day {model.km(meters)}") }

@@ -11,6 +11,7 @@ pub data Wish {
   from: Text? = none,
   to: Text? = none,
   max_day: Int? = none,
+  is_brief: Bool = false,
 }
 
 pub fn Wish.turned_around(self) -> Wish {
@@ -236,7 +237,7 @@ fn opening(sketch: Sketch, stage: Stage, is_first: Bool, mark: Str, gap: Str) ->
 
 fn Stage.is_folded(self) -> Bool { @advice == nothing_to_say and not @is_new_path }
 
-fn card(sketch: Sketch, day: [Stage]) -> Text {
+fn card(sketch: Sketch, day: [Stage], is_brief: Bool) -> Text {
   hops = day.map(stage => stage.hop)
   (start, end) = (name_of(sketch, hops[0].from), name_of(sketch, hops[hops.size - 1].to))
   width = km(hops.sum(hop => hop.meters)).size + 2
@@ -245,11 +246,16 @@ fn card(sketch: Sketch, day: [Stage]) -> Text {
   for index, stage in day {
     (hop, spot, mark) = (stage.hop, sketch.spots[stage.hop.from], km(walked).pad_start(width))
     onward = stage.is_new_way and hop.way != ""
-    must_leave = stage.came_on != "" and hop.way == "" and stage.exit_count > 2
+    could_stray = stage.came_on != "" and stage.is_new_way and stage.exit_count > 2
+    must_leave = could_stray and hop.way == ""
     if index == 0 or not stage.is_folded() {
       folded = day[index + 1..].find_where(next => not next.is_folded()) else day.size - index - 1
       text.add(opening(sketch, stage, index == 0, mark, gap))
-      text.add("{gap}  Walk {totals(hops[index..index + 1 + folded])}.\n")
+      if not is_brief {
+        text.add("{gap}  Walk {totals(hops[index..index + 1 + folded])}.\n")
+      }
+    } else if is_brief and not could_stray {
+      // A short card has only the small print that rule 7 asks for.
     } else if spot.is_place {
       var rest = if onward { " and continue on {hop.way}" } else { "" }
       if must_leave { rest = ", leave {stage.came_on} and continue straight" }
@@ -261,6 +267,7 @@ fn card(sketch: Sketch, day: [Stage]) -> Text {
     }
 
     for sight in in_order(hop.sights) {
+      if is_brief { continue }
       side = if sight.side == "here" { "" } else { " on your {sight.side}" }
       text.add("{km(walked + sight.at).pad_start(width)}    Pass {sight.name}{side}.\n")
     }
@@ -363,7 +370,7 @@ pub fn cards(sketch: Sketch, wish: Wish) -> Text {
   if days.size > 1 { text.add("{days.size} days, {totals(hops)}\n") }
   for index, day in days {
     title = if days.size > 1 { "Day {index + 1} of {days.size}: " } else { "" }
-    text.add("\n{title}{card(sketch, day)}")
+    text.add("\n{title}{card(sketch, day, wish.is_brief)}")
   }
 
   text

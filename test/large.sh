@@ -28,6 +28,11 @@ test "$(grep -c 'cairn on your left' out)" = 95000
 test "$(grep -c 'cairn on your right' home)" = 95000
 test "$(grep -cE '(bear|turn|sharp) left' out)" = "$(grep -cE '(bear|turn|sharp) right' home)"
 
+# Of the small print, the short cards keep only the changes of track where an alternative branches off.
+"$PROGRAM" cards large.trail $choices --brief > short
+grep -vE '^ *Walk |^ *[0-9.]+    ' out > instructions
+grep -vE '^ *[0-9.]+    Pass through P[0-9]*[05] and continue on track' short | cmp - instructions
+
 # Another 10,000 alternatives share both ends with the first.
 awk 'BEGIN {
   for (i = 0; i < 10000; i++) print "alternative B" i "\nfrom P0\nwalk 900 m, bearing 5\nto P5"
