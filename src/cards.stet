@@ -299,6 +299,7 @@ fn passing(landmark: Landmark) -> Text {
 }
 
 // The rest is what the claims above ask of a card. It shares no code with the wording.
+// A row that must be on a short card too isn't a detail.
 
 // The words that a move's turn calls for. Where the way ahead splits in two, they name the branch.
 spec fn words_for(move: Move) -> [u8] {
@@ -338,8 +339,15 @@ spec fn names_the_branch(rows: [Row], at: Int, move: Move) -> Bool {
   if move.turn == :straight and fork.to_left + fork.to_right == 1 { return true }
   row = rows.get(at) else return false
   count = signed_decimal(fork.to_left + fork.to_right + 1)
-  row.text
-    == "Of the " + count + " ways " + where_they_lie(move, fork) + ", take " + branch_of(fork) + "."
+  not row.is_detail
+    and row.text
+      == "Of the "
+        + count
+        + " ways "
+        + where_they_lie(move, fork)
+        + ", take "
+        + branch_of(fork)
+        + "."
 }
 
 spec fn where_they_lie(move: Move, fork: Fork) -> [u8] {
@@ -363,6 +371,7 @@ spec fn tells_first_step(rows: [Row], step: Step) -> Bool {
   move = step.first() else return false
   if not has_turn_or_fork(move) { return names_the_branch(rows, 1, move) }
   rows.size > 1
+    and not rows[1].is_detail
     and rows[1].text == "From the way you came in, " + words_for(move) + "."
     and names_the_branch(rows, 2, move)
 }
@@ -372,6 +381,7 @@ spec fn tells_later_step(rows: [Row], trail: Trail, step: Step, mark: Int) -> Bo
   move = step.first() else return false
   any at, row in rows {
     row.mark == mark
+      and not row.is_detail
       and is_instruction(row.text, trail, move)
       and names_the_branch(rows, at + 1, move)
   }
@@ -423,6 +433,7 @@ spec fn tells_ways_left(rows: [Row], trail: Trail, step: [Move], mark: Int) -> B
     if must_leave_way(trail, step[i - 1].leg, step[i].leg) {
       any row in rows {
         row.mark == mark + step[..i].sum(each => each.leg.meters)
+          and not row.is_detail
           and is_change_of_way(row.text, trail, step[i - 1].leg, step[i].leg)
       }
     }
