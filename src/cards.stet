@@ -35,18 +35,33 @@ pub fn write(trail: Trail, itinerary: Itinerary, is_brief: Bool = false) -> Text
     result.contains(" days, " + units.summary(route.totals(legs_of_all(itinerary.days))) + "\n")
   }
 
-  days = itinerary.days
-  var text = "{trail.title}\n"
-  if not itinerary.via.is_empty() { text.add("Via {itinerary.via.join("; ")}\n") }
-  if days.size == 1 { return "{text}\n{card(trail, days[0], is_brief)}" }
+  // Short or full, the same cards come in the same order, with the same words around them.
+  claim result
+    == cover(trail, itinerary) + range_list(0, itinerary.days.size).flat_map(
+      i => day_label(i, itinerary.days.size).bytes + card(trail, itinerary.days[i], is_brief).bytes
+    )
 
-  totals = route.totals(legs_of_all(days))
-  text.add("{days.size} days, {units.summary(totals)}\n")
+  days = itinerary.days
+  var text = cover(trail, itinerary)
   for index, day in days {
-    text.add("\nDay {index + 1} of {days.size}: {card(trail, day, is_brief)}")
+    text.add(day_label(index, days.size))
+    text.add(card(trail, day, is_brief))
   }
 
   text
+}
+
+// The lines above the first card.
+fn cover(trail: Trail, itinerary: Itinerary) -> Text {
+  days = itinerary.days
+  var text = "{trail.title}\n"
+  if not itinerary.via.is_empty() { text.add("Via {itinerary.via.join("; ")}\n") }
+  if days.size == 1 { return text }
+  "{text}{days.size} days, {units.summary(route.totals(legs_of_all(days)))}\n"
+}
+
+fn day_label(index: Int, day_count: Int) -> Text {
+  if day_count == 1 { "\n" } else { "\nDay {index + 1} of {day_count}: " }
 }
 
 fn legs_of(day: Day) -> List<Leg> {
@@ -70,11 +85,16 @@ fn card(trail: Trail, steps: Day, is_brief: Bool) -> Text {
       + lay_out(rows_of(trail, steps), is_brief)
   )
 
+  claim result == heading(trail, steps) + lay_out(rows_of(trail, steps), is_brief)
+
+  heading(trail, steps) + lay_out(rows_of(trail, steps), is_brief)
+}
+
+fn heading(trail: Trail, steps: Day) -> Text {
   legs = legs_of(steps)
   start = trail.name_of(legs[0].from)
   end = trail.name_of(legs[legs.size - 1].to)
-  body = lay_out(rows_of(trail, steps), is_brief)
-  "{start} to {end}\n{units.summary(route.totals(legs))}\n\n{body}"
+  "{start} to {end}\n{units.summary(route.totals(legs))}\n\n"
 }
 
 fn rows_of(trail: Trail, steps: Day) -> List<Row> {
@@ -133,16 +153,32 @@ fn lay_out(rows: [Row], is_brief: Bool) -> Text {
     }
   }
 
-  last_mark = rows[rows.size - 1].mark else panic("a card ends with the walker's arrival")
-  width = units.kilometers(last_mark).size + 2
+  // A short card has the full card's lines, in their order and with their margin, but for details.
+  claim result
+    == "km".pad_start(margin_of(rows))
+      + "\n"
+      + rows
+        .filter(row => not is_brief or not row.is_detail)
+        .flat_map(row => line_of(row, margin_of(rows)).bytes)
+
+  width = margin_of(rows)
   var text = "km".pad_start(width) + "\n"
   for row in rows {
     if is_brief and row.is_detail { continue }
-    mark = row.mark.map(meters => units.kilometers(meters)) else ""
-    text.add("{mark.pad_start(width)}  {row.text}\n")
+    text.add(line_of(row, width))
   }
 
   text
+}
+
+fn margin_of(rows: [Row]) -> Int {
+  last_mark = rows[rows.size - 1].mark else panic("a card ends with the walker's arrival")
+  units.kilometers(last_mark).size + 2
+}
+
+fn line_of(row: Row, width: Int) -> Text {
+  mark = row.mark.map(meters => units.kilometers(meters)) else ""
+  "{mark.pad_start(width)}  {row.text}\n"
 }
 
 fn departure(trail: Trail, move: Move) -> Text {
