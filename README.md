@@ -111,16 +111,19 @@ Proved of the plan that the cards are made from:
 - A junction is folded away exactly when it's straight on, with no fork and no night's stop, and no
   chosen alternative begins or ends there.
 
-Proved of the cards' text:
+Proved of the cards' text, with or without `--brief`:
 - Every day's card is in it, with that day's length, climb and descent. If there are several, each
   has its own day's number, and the whole walk's totals are given too.
 - Each step after a card's first has a line with its distance, its junction and its turn.
 - A turn or a fork where you slept is on the morning's card, even if the way is straight on.
 - Each fork, even where the walk begins, says "keep left" or "keep right", or else how many ways
   there are, whether they're ahead, on one side or both, and which to take.
-- Each landmark has a line with its distance and its side.
+- On a full card, each landmark has a line with its distance and its side.
 - A folded junction where you must leave a named way, and that has another way to go, has a line at
   its distance. It names the way to take, or if that has no name, the way to leave.
+- The short cards are the full cards with some lines left off. The rest are word for word, in the same
+  order and with the same margins. `--brief` changes no route, night or total, nor which choices are
+  refused.
 
 Checked on every run: that the paths which were read join up, that each landmark lies along its
 walk, and that the alternatives are in order, end on the main path and begin with a walk of their own.
@@ -131,7 +134,8 @@ Only tested:
 - Matching a typed name, and reading the command line, including the kilometers of `--max-day`.
 - That a tie between equally even plans goes to the longest first day, and which stretch is named
   when no plan fits.
-- The rest of the text: the order of cards and lines, that there are no others, how a distance is
+- That `--brief` leaves off just the lines that it should, beyond keeping those in the list above.
+- The rest of the text: the order of a card's lines, that there are no others, how a distance is
   written, each step's totals, the heading on leaving, and the names of ways, alternatives and
   places, except where the list above has them. That includes the line for leaving a named way
   straight on after a night's stop, which is the morning's "Leave …" line.
@@ -139,7 +143,7 @@ Only tested:
 - Printing, exit codes, the wording of refusals, `list` and `check`.
 
 The whole output of `cards` is compared with a plain model, src/model.tests, out and home, on
-generated trails that have every kind of line, with and without a section and a limit. The model
-tries every way to place the nights. It also gives `check`'s warnings of shared stretches.
+generated trails that have every kind of line, with and without a section, a limit and `--brief`. The
+model tries every way to place the nights. It also gives `check`'s warnings of shared stretches.
 test/large.sh runs a trail of 100,000 legs, and test/beds.sh plans nights among 5,000 beds, which
 takes about 0.1 s at most. That time grows with the number of beds times the number within a day's walk.
