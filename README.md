@@ -90,37 +90,46 @@ The proofs are about `cards`, for any trail and any choices. They take the trail
 each typed name as it was matched. They cover the runs that finish, and don't rule out a crash.
 
 Proved of the plan that the cards are made from:
-- A choice is refused exactly when two of its alternatives overlap, in whatever order they're given,
-  or a name is unknown, or an end isn't on the route, or the section doesn't end after it begins, or a
-  stop or a whole alternative is outside it, or no plan fits `--max-day`.
+- Your choices are refused exactly when one of these is so:
+  - A name is unknown.
+  - Two alternatives replace the same ground, or one bypasses the junction of a side trip.
+  - `--from` or `--to` isn't on your route, or the section doesn't end after it begins.
+  - A stop, or the whole of an alternative, is outside the section.
+  - No plan fits `--max-day`.
 - Otherwise the route is the main path with the chosen alternatives in place of their stretches. The
   days are that route from the first visit to `--from` until the last visit to `--to`, once and in
-  order, with no gap. With neither, they're all of it. It's reversed exactly when you ask for that.
+  order, with no gap. With neither option, they're the whole route. It's reversed exactly when you
+  ask for that.
 - The walk home, with the section's ends swapped, retraces the same ground. It's as long as the walk
   out to the meter, swaps climb with descent, mirrors every turn, and has each landmark at the same
   spot on the other side.
 - A day ends on first reaching each stop within the section, and at the section's end. Without
   `--max-day`, it ends nowhere else. No day is empty, so a stop where you set out adds none.
-- With `--max-day`, no day is longer than the limit, and every other night is at a junction with beds.
-  No plan that fits has fewer days, or as many with a smaller sum of the squares of their meters.
+- With `--max-day`, no day is longer than the limit, and each added night is at a junction with beds.
+  No plan that fits has fewer days, or as many and more even ones. The more even plan is the one with
+  the smaller sum of the squares of its days' meters.
 - A turn to the right is clockwise, and one to the left is counterclockwise. It's called straight on,
   "bear", "turn", "turn sharp" or "turn back" by the angles in NOTES.md.
-- A fork is found exactly when a way on another bearing is within 60° of ahead as you set out or go
-  straight on, or turns to the same side as you do, or is straight on as you bear. Those ways are
-  counted on each side of yours. Every path in the trail is among the ways, chosen or not.
-- A junction is folded away exactly when it's straight on, with no fork and no night's stop, and no
-  chosen alternative begins or ends there.
+- A fork is found exactly when a way on another bearing could be mistaken for yours, and those ways
+  are counted on each side of yours. Every path in the trail is among the ways, chosen or not.
+  - Going straight on, or where the section begins, that's any way within 60° of ahead.
+  - On a turn, it's any way that turns to the same side. On a "bear", it's also any that's straight on.
+  - After a night, these go by the way you came in, as if you hadn't stopped.
+- A day is divided into steps, each from one instruction to the next. A junction is folded into a step,
+  with no instruction of its own, exactly when it's straight on, it has no fork, you don't sleep there,
+  and no chosen alternative begins or ends there.
 
 Proved of the cards' text, with or without `--brief`:
 - Every day's card is in it, with that day's length, climb and descent. If there are several, each
   has its own day's number, and the whole walk's totals are given too.
-- Each step after a card's first has a line with its distance, its junction and its turn.
+- Each step after a card's first has a line with its junction, its turn and its km mark, which is how
+  far you've come that day.
 - A turn or a fork where you slept is on the morning's card, even if the way is straight on.
 - Each fork, even where the walk begins, says "keep left" or "keep right", or else how many ways
   there are, whether they're ahead, on one side or both, and which to take.
-- On a full card, each landmark has a line with its distance and its side.
+- On a full card, each landmark has a line with its km mark and its side.
 - A folded junction where you must leave a named way, and that has another way to go, has a line at
-  its distance. It names the way to take, or if that has no name, the way to leave.
+  its km mark. It names the way to take, or if that has no name, the way to leave.
 - The short cards are the full cards with some lines left off. The rest are word for word, in the same
   order and with the same margins. `--brief` changes no route, night or total, nor which choices are
   refused.
@@ -134,11 +143,11 @@ Only tested:
 - Matching a typed name, and reading the command line, including the kilometers of `--max-day`.
 - That a tie between equally even plans goes to the longest first day, and which stretch is named
   when no plan fits.
-- That `--brief` leaves off just the lines that it should, beyond keeping those in the list above.
-- The rest of the text: the order of a card's lines, that there are no others, how a distance is
-  written, each step's totals, the heading on leaving, and the names of ways, alternatives and
-  places, except where the list above has them. That includes the line for leaving a named way
-  straight on after a night's stop, which is the morning's "Leave …" line.
+- Which lines `--brief` leaves off, apart from those that it's proved above to keep.
+- The lines for setting out and arriving, and each step's "Walk …" line. If you leave a named way
+  straight on where you slept, the line for setting out may be all that tells you so.
+- The rest of the text: the order of a full card's lines, that it has no stray ones, how a distance is
+  written, and the names of ways, alternatives and places, except where the list above has them.
 - That no file or choice makes it crash.
 - Printing, exit codes, the wording of refusals, `list` and `check`.
 
