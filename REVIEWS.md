@@ -43,3 +43,48 @@ These follow the rules as written, but could hurt someone. The likeliest is firs
 I also tried these gaps, which the owner has already settled. They behave as NOTES.md says: no card
 says where two alternatives that share a stretch part, the morning's card doesn't name a road that's
 left straight on, and `check` passes one-way words that aren't on its list, such as "descending".
+
+## 2027-01-07, at 6d552e6 (a second look, where the first didn't)
+
+**No bug found.**
+
+### What I tried, on the program that `stet release` builds
+- A walker who knows only the card's words, its km marks and the ways at each junction. On 5,885 random
+  walks, out and home, full and short, just one way fitted at each of 30,751 junctions, and it was the
+  right one.
+- 6,000 random trails, each rewritten five ways: the whole trail described from its other end, only its
+  alternatives described so, the alternatives in another order, every bearing rotated, and the map
+  mirrored. The cards changed only as they should. In 1,787 plans, giving the nights of `--max-day` as
+  `--stop`s gave the same cards.
+- The order of 300 side trips from two junctions, and of 300 landmarks at two spots, out and home.
+- Each line of the sample run into the next. All are refused but for `beds`, which is gap 1 above.
+- Curly quotes, invisible characters and emoji in names, UTF-16, trailing NULs, "1.200 m" and "1 200 m",
+  and arguments and file names that aren't UTF-8.
+- Closed, read-only, size-limited and non-blocking output, a full standard error, and the program piped
+  into itself.
+- An alternative of 100,000 legs with a night after each, `list` on 2,000 alternatives that all clash,
+  and `check` with about 200,000 warnings: each under a second.
+
+### For the owner to decide
+These follow the rules as written, and aren't in the list above. The likeliest is first.
+
+8. **A card doesn't say "the second left".** Walk 1000 m north to a `junction` with `side 270`, then
+   15 m more to one where the trail turns left. The card says only "1.015  At the junction, turn left."
+   Nobody paces a kilometer to within 15 m, so a walker would take the first left. Should a folded way
+   on the same side, just before a turn, be mentioned?
+9. **Two surveys of one path count as two ways if they differ by 1°.** Let "One" leave A at 90°, and
+   "Two" along the same path at 91°. `check` doesn't warn that they share a stretch, and the card says
+   "Of the 2 ways ahead, take the rightmost" where there's only one. Likewise an alternative that
+   follows the main path at 1° from its bearing isn't refused, and adds a "keep left". Should `check`
+   warn of ways that are within a few degrees?
+10. **A village on a shared stretch can keep its name on only one of the alternatives.** If both pass
+    Molino, which has beds, the second `place Molino` is refused. Left unnamed on "Two", it can't have
+    `beds`. Then `--via Two --stop Molino` says that it "isn't on your route", and `--max-day` finds no
+    bed there. A second name brings the bed back, but README.md doesn't say that it's needed for that.
+11. **A side trip that's only described on the way out is accepted.** Write `from B`,
+    `walk 300 m, bearing 90, up 40 m` and `to B`. `check` gives 0 warnings, and the card says "At B, turn
+    left" at the trip's far end, with no walk back. The trip ends 40 m above where it began. Should
+    `check` warn when an alternative's climb less its descent is far from that of what it replaces?
+12. **A name with a curly apostrophe or a soft hyphen, as pasted from a document, can't be typed.** With
+    `place O’Cebreiro`, `--stop "O'Cebreiro"` says that no place is named so. That's also the message for
+    "Rio" when the trail has both "Río" and "Rió". It's always a refusal, and never the wrong place.
