@@ -1,11 +1,5 @@
 # Notes
 
-## Open questions
-- Should a short card keep the line for leaving a named way where there's another way to go? The
-  ticket for `--brief` leaves off all the small print, but at such a junction that's the only line, and
-  rule 7 asks for one. Without "Leave the N-135 and continue straight.", a walker could stay on the
-  road. So those lines are kept for now. To drop them, limit rule 7 to the full card.
-
 ## Rules that must always hold
 1. On the walk home, every left is a right and every climb is a descent.
 2. The walk home is exactly as long as the walk out, to the meter.
