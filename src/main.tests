@@ -409,6 +409,140 @@ test "a bear on a morning's card is told apart from them too" with scenarios {
   })
 }
 
+test "a way on the side of a turn that comes just after it has a step" with scenarios {
+  text = """
+    trail The second left
+    place Aldea
+      walk 1000 m, bearing 0
+    junction
+      side 270
+      walk 15 m, bearing 0
+    junction
+      side 0
+      walk 500 m, bearing 270
+    place Castro
+    """
+  with_trail(text, () => {
+    expect_output(
+      "cards t",
+      """
+        The second left
+
+        Aldea to Castro
+        1.515 km
+
+             km
+          0.000  Leave Aldea heading north (0°).
+                 Walk 1 km.
+          1.000  At the junction, continue straight.
+                 Walk 15 m.
+          1.015  At the junction, turn left.
+                 Walk 500 m.
+          1.515  Arrive at Castro.
+        """,
+    )
+  })
+}
+
+const town = """
+  trail Through the town
+  place Aldea
+    walk 899 m, bearing 0, on the road
+  junction the well
+    side 90
+    walk 1 m, bearing 0, on the road
+  junction the oak
+    side 100
+    walk 40 m, bearing 0, on the road
+  junction the barn
+    side 270
+    walk 30 m, bearing 0, on the road
+  place Borda
+    side 80
+    side 280
+    walk 30 m, bearing 0, on the road
+  junction the cross
+    side 0
+    walk 20 m, bearing 90, on the lane
+  junction the mill
+    side 0
+    walk 20 m, bearing 90, on the lane
+  junction the ford
+    side 180
+    walk 460 m, bearing 90, on the lane
+  place Castro
+  """
+
+test "each such way within 100 m has one, on a short card and on the walk home" with scenarios {
+  with_trail(town, () => {
+    expect_output(
+      "cards t --brief",
+      """
+        Through the town
+
+        Aldea to Castro
+        1.5 km
+
+             km
+          0.000  Leave Aldea heading north (0°) on the road.
+          0.900  At the oak, continue straight to stay on the road.
+          0.970  At Borda, continue straight to stay on the road.
+          1.000  At the cross, turn right onto the lane.
+          1.500  Arrive at Castro.
+        """,
+    )
+    expect_output(
+      "cards t --reverse",
+      """
+        Through the town
+
+        Castro to Aldea
+        1.5 km
+
+             km
+          0.000  Leave Castro heading west (270°) on the lane.
+                 Walk 460 m.
+          0.460  At the ford, continue straight to stay on the lane.
+                 Walk 40 m.
+          0.500  At the cross, turn left onto the road.
+                 Walk 1 km.
+          0.530    Pass through Borda.
+          1.500  Arrive at Aldea.
+        """,
+    )
+  })
+}
+
+test "a turn that's on the next day's card adds no step before it" with scenarios {
+  with_trail(town, () => {
+    expect_output(
+      "cards t --stop 'the cross'",
+      """
+        Through the town
+        2 days, 1.5 km
+
+        Day 1 of 2: Aldea to the cross
+        1 km
+
+             km
+          0.000  Leave Aldea heading north (0°) on the road.
+                 Walk 1 km.
+          0.970    Pass through Borda.
+          1.000  Arrive at the cross.
+
+        Day 2 of 2: the cross to Castro
+        500 m
+
+             km
+          0.000  Leave the cross heading east (90°) on the lane.
+                 From the way you came in, turn right.
+                 Walk 500 m.
+          0.500  Arrive at Castro.
+        """,
+    )
+  })
+}
+
 test "the card says where to leave a named way, if there's another way to go" with scenarios {
   text = """
     trail Off the road
