@@ -63,6 +63,16 @@ test "the trails that are compared with the model bring up every kind of line" {
   expect phrases.split_in(ascii_set("|\n")).filter(phrase => not seen.contains(phrase)).is_empty()
 }
 
+test "the cards agree with the model where the junctions are close together" (
+  seed: u64,
+  is_brief: Bool,
+) {
+  var rng = random.new(seed)
+  var sketch = sketches.generate(edit rng, main_legs: 60, detours: 4)
+  sketch.shrink(edit rng)
+  _ = expect_agreement(sketch, Wish { ..model.some_wish(edit rng, sketch), is_brief })
+}
+
 test "the short cards agree with the model too" (seed: u64) {
   _ = try_small_trail(seed, is_brief: true)
 }

@@ -1,5 +1,5 @@
 // Works out what the walker does at each junction, and folds the uneventful stretches together.
-import ./compass { Turn }
+import ./compass { Side, Turn }
 import ./forks { Fork }
 import ./nights
 import ./route { JunctionId, Leg }
@@ -193,6 +193,40 @@ pub proof fn retracing_mirrors_the_moves(home: [Day], out: [Day], junctions: [Ju
   }
 }
 
+// Says whether `moves[turn]` begins at most 100 m after `moves[at]` does, with no turn between
+// them.
+spec fn is_just_after(moves: [Move], at: Int, turn: Int) -> Bool {
+  0 <= at < turn < moves.size
+    and (every i in at + 1..turn { moves[i].turn == :straight })
+    and moves[at..turn].sum(move => move.leg.meters) <= 100
+}
+
+// Says whether a way is on that side of a heading. The way back is on neither.
+spec fn lies_to(side: Side, heading: Int, way: Int) -> Bool {
+  clockwise = (way - heading).floor_mod(360)
+  if side == :right { 20 < clockwise < 180 } else { 180 < clockwise < 340 }
+}
+
+// Says whether the junction where `moves[at]` begins has a way on the side of a turn just after it.
+spec fn could_turn_too_soon(moves: [Move], junctions: [Junction], at: Int) -> Bool {
+  if not (1 <= at < moves.size) { return false }
+  junction = junctions.get(moves[at].leg.from) else return false
+  any turn in at + 1..moves.size {
+    is_just_after(moves, at, turn)
+      and moves[turn].turn?.side() is some(side)
+      and any way in junction.ways.keys() { lies_to(side, moves[at - 1].leg.arriving, way) }
+  }
+}
+
+// Nobody takes a way for their turn because their card said nothing of it: a step begins there.
+pub spec fn has_a_step_at_each_wrong_turn(day: Day, junctions: [Junction]) -> Bool {
+  every at in 1..moves_of(day).size {
+    if could_turn_too_soon(moves_of(day), junctions, at) {
+      any k in 0..day.size { moves_of(day[..k]).size == at }
+    }
+  }
+}
+
 spec fn is_uneventful(move: Move) -> Bool {
   move.turn == :straight and move.fork is none and not move.changes_path
 }
@@ -217,6 +251,7 @@ pub fn day_by_day(legs: [Leg], junctions: [Junction], bounds: [Int]) -> List<Day
 
   claim bounds_of(result) == bounds
   claim every day in result { is_well_folded(day) }
+  claim every day in result { has_a_step_at_each_wrong_turn(day, junctions) }
 
   // No turn is folded away: by its own bearings, each junction inside a step is straight on.
   claim every day in result, step in day, i in 1..step.size {

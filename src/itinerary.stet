@@ -179,6 +179,12 @@ pub fn plan(trail: Trail, choices: Choices) -> Itinerary {
   }
 
   claim if succeeds {
+    every day in result.days {
+      directions.has_a_step_at_each_wrong_turn(day, trail.junctions)
+    }
+  }
+
+  claim if succeeds {
     spec listed = chosen_by(trail, choices.via).map(each => each.name)
     result.via == if choices.is_reversed { listed.reversed() } else { listed }
   }

@@ -203,6 +203,8 @@ data Stage {
   exit_count: Int,
   is_new_way: Bool,
   is_new_path: Bool,
+  toward: Text,         // The direction that they go in.
+  choices: List<Text>,  // The direction of each way out.
 }
 
 fn name_of(sketch: Sketch, id: Int) -> Text {
@@ -235,7 +237,14 @@ fn opening(sketch: Sketch, stage: Stage, is_first: Bool, mark: Str, gap: Str) ->
   text
 }
 
-fn Stage.is_folded(self) -> Bool { @advice == nothing_to_say and not @is_new_path }
+// `onward` is the rest of a day, from the junction in question.
+fn is_folded(onward: [Stage]) -> Bool {
+  here = onward[0]
+  if here.advice != nothing_to_say or here.is_new_path { return false }
+  turn = onward.find_where(stage => stage.toward != "ahead") else return true
+  side = onward[turn].toward
+  side == "back" or not here.choices.has(side) or onward[..turn].sum(each => each.hop.meters) > 100
+}
 
 fn card(sketch: Sketch, day: [Stage], is_brief: Bool) -> Text {
   hops = day.map(stage => stage.hop)
@@ -248,11 +257,12 @@ fn card(sketch: Sketch, day: [Stage], is_brief: Bool) -> Text {
     onward = stage.is_new_way and hop.way != ""
     could_stray = stage.came_on != "" and stage.is_new_way and stage.exit_count > 2
     must_leave = could_stray and hop.way == ""
-    if index == 0 or not stage.is_folded() {
-      folded = day[index + 1..].find_where(next => not next.is_folded()) else day.size - index - 1
+    if index == 0 or not is_folded(day[index..]) {
+      var end_of_step = index + 1
+      while end_of_step < day.size and is_folded(day[end_of_step..]) { end_of_step += 1 }
       text.add(opening(sketch, stage, index == 0, mark, gap))
       if not is_brief {
-        text.add("{gap}  Walk {totals(hops[index..index + 1 + folded])}.\n")
+        text.add("{gap}  Walk {totals(hops[index..end_of_step])}.\n")
       }
     } else if is_brief and not could_stray {
       // A short card has only the small print that rule 7 asks for.
@@ -350,6 +360,7 @@ pub fn cards(sketch: Sketch, wish: Wish) -> Text {
   var days: List<List<Stage>> = [[]], walked = 0
   for index, hop in hops {
     before = hops.get(index - 1)
+    arriving = before?.arriving else hop.leaving
     days[days.size - 1].push(Stage {
       hop,
       advice: advice(exits[hop.from], before?.arriving, hop.leaving),
@@ -358,6 +369,8 @@ pub fn cards(sketch: Sketch, wish: Wish) -> Text {
       exit_count: exits[hop.from].size,
       is_new_way: hop.way != (before?.way else ""),
       is_new_path: hop.path != (before?.path else ""),
+      toward: direction(swing(arriving, hop.leaving)),
+      choices: exits[hop.from].map(exit => direction(swing(arriving, exit))),
     })
 
     walked += hop.meters

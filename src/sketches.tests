@@ -158,6 +158,19 @@ pub fn Sketch.crowd_detours(edit self, edit rng: Rng) {
   }
 }
 
+// Brings the spots as close together as in a town, and often 100 m apart or a meter either way.
+pub fn Sketch.shrink(edit self, edit rng: Rng) {
+  for edit hop in @main { hop.shrink(edit rng) }
+  for edit detour in @detours {
+    for edit hop in detour.hops { hop.shrink(edit rng) }
+  }
+}
+
+fn Hop.shrink(edit self, edit rng: Rng) {
+  @meters = pick(edit rng, [1, 15, 49, 50, 51, 99, 100, 101])
+  for edit sight in @sights { sight.at = min(sight.at, @meters) }
+}
+
 fn Spot.lines(self) -> Text {
   keyword = if @is_place { "place" } else { "junction" }
   var details = @sides.map(side => "side {side}\n")
