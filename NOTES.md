@@ -19,13 +19,18 @@
 11. Walking my section home, with its ends swapped, retraces exactly the same ground.
 12. Every line of a short card is on the full card too, word for word and in the same order.
 13. `--brief` never changes my route, my nights or my totals.
+14. If I pass a way on the side of my next turn, at most 100 m before it on the same card, my card has
+    a step there.
 
 ## Other rules
 - A change of heading is straight on up to 20°, "bear" up to 60°, "turn" up to 120°, "turn sharp" up
   to 179°, and "turn back" at 180°.
 - A junction is folded if the walker goes straight on, no other way could be mistaken for theirs,
-  they don't sleep there, and no chosen alternative begins or ends. Its landmarks and villages are
-  still listed on the full card, under the folded step.
+  they don't sleep there, no chosen alternative begins or ends, and rule 14 asks for no step. Its
+  landmarks and villages are still listed on the full card, under the folded step.
+- In rule 14, the next turn is at the next junction that isn't straight on, so "keep left" isn't one.
+  "Turn back" is one, but has no side. A way is on a side if it's more than 20° from the heading that
+  the walker arrives on, and isn't the way they came by. Alternatives count, chosen or not.
 - A folded junction that leads onto another named way says "Continue on" it. One that leads from a
   named way onto one with no name says "Leave the N-135 and continue straight", if it has any way out
   besides the walker's and the one they came by. Alternatives count, chosen or not.

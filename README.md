@@ -23,6 +23,10 @@ in either direction.
 - `check` looks for mistakes, and warns of names like "the left-hand gate" that only hold one way. It
   also warns of two alternatives that leave a junction on the same bearing.
 
+Junctions where you go straight on are mostly left off the cards. But one that has a way on the side of
+your next turn, at most 100 m before that turn on the same card, says "continue straight". Beyond that
+limit, only the km marks tell you which way is yours.
+
 The exit code is 1 for a mistake in the trail or a choice that's refused, 2 for a wrong command line
 or an unreadable file, 3 if output was lost, and 141 if a pipe's reader, such as `head`, stopped
 early. The sample's bearings and beds are made up: don't walk by it.
@@ -117,7 +121,9 @@ Proved of the plan that the cards are made from:
   - After a night, these go by the way you came in, as if you hadn't stopped.
 - A day is divided into steps, each from one instruction to the next. A junction is folded into a step,
   with no instruction of its own, exactly when it's straight on, it has no fork, you don't sleep there,
-  and no chosen alternative begins or ends there.
+  no chosen alternative begins or ends there, and the next rule doesn't apply.
+- If you pass a way on the side of your next turn, at most 100 m before it on the same card, a step
+  begins there.
 
 Proved of the cards' text, with or without `--brief`:
 - Every day's card is in it, with that day's length, climb and descent. If there are several, each

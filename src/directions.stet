@@ -5,6 +5,9 @@ import ./nights
 import ./route { JunctionId, Leg }
 import ./trail { Junction }
 
+// Nobody paces finely enough to tell their turn from a way that's at most this far before it.
+const max_meters_to_turn = 100
+
 // A leg, and what it takes to get onto it from the leg before.
 pub data Move {
   leg: Leg,
@@ -231,13 +234,33 @@ spec fn is_uneventful(move: Move) -> Bool {
   move.turn == :straight and move.fork is none and not move.changes_path
 }
 
-// Says whether the steps fold away every uneventful junction of their day, and no other.
-pub spec fn is_well_folded(steps: [Step]) -> Bool {
+// Says whether the steps fold away every uneventful junction of their day where nobody could turn
+// too soon, and no other.
+pub spec fn is_well_folded(steps: [Step], junctions: [Junction]) -> Bool {
   every k, step in steps {
-    step.size > 0
-      and (k == 0 or not is_uneventful(step[0]))
-      and every i in 1..step.size { is_uneventful(step[i]) }
+    is_a_step(step, moves_of(steps[..k]).size, moves_of(steps), junctions)
   }
+}
+
+// The step begins at `start` among its day's moves.
+spec fn is_a_step(step: [Move], start: Int, moves: [Move], junctions: [Junction]) -> Bool {
+  step.size > 0
+    and (start == 0 or not is_uneventful(step[0]) or could_turn_too_soon(moves, junctions, start))
+    and every i in 1..step.size {
+      is_uneventful(step[i]) and not could_turn_too_soon(moves, junctions, start + i)
+    }
+}
+
+proof fn no_wrong_turn_is_folded(day: Day, junctions: [Junction], count: Int) {
+  require is_well_folded(day, junctions), 0 <= count <= day.size
+
+  claim every at in 1..moves_of(day[..count]).size {
+    if could_turn_too_soon(moves_of(day), junctions, at) {
+      any k in 0..count { moves_of(day[..k]).size == at }
+    }
+  }
+
+  if count > 0 { no_wrong_turn_is_folded(day, junctions, count - 1) }
 }
 
 pub fn day_by_day(legs: [Leg], junctions: [Junction], bounds: [Int]) -> List<Day> {
@@ -250,7 +273,7 @@ pub fn day_by_day(legs: [Leg], junctions: [Junction], bounds: [Int]) -> List<Day
   }
 
   claim bounds_of(result) == bounds
-  claim every day in result { is_well_folded(day) }
+  claim every day in result { is_well_folded(day, junctions) }
   claim every day in result { has_a_step_at_each_wrong_turn(day, junctions) }
 
   // No turn is folded away: by its own bearings, each junction inside a step is straight on.
@@ -270,11 +293,11 @@ pub fn day_by_day(legs: [Leg], junctions: [Junction], bounds: [Int]) -> List<Day
     invariant folded.size == d - 1
     invariant moves_in(folded) == moves[..bounds[d - 1]]
     invariant every k in 0..d { moves_in(folded[..k]).size == bounds[k] }
-    invariant every day in folded { day.size > 0 and is_well_folded(day) }
+    invariant every day in folded { day.size > 0 and is_well_folded(day, junctions) }
     invariant every day in folded, step in day { are_true_moves(step, junctions) }
 
     walked = moves[bounds[d - 1]..bounds[d]]
-    folded.push(fold(walked))
+    folded.push(fold(walked, junctions))
   }
 
   prove every day in folded, step in day, i in 1..step.size {
@@ -287,6 +310,10 @@ pub fn day_by_day(legs: [Leg], junctions: [Junction], bounds: [Int]) -> List<Day
       step[i - 1].leg.arriving,
       leg.leaving,
     )
+  }
+
+  prove every day in folded { has_a_step_at_each_wrong_turn(day, junctions) } by {
+    no_wrong_turn_is_folded(day, junctions, day.size)
   }
 
   folded
@@ -327,18 +354,49 @@ fn move_between(before: Leg, junction: Junction, leg: Leg) -> Move {
 
 fn Move.is_eventful(self) -> Bool { @turn != :straight or @fork is not none or @changes_path }
 
-fn fold(moves: [Move]) -> List<Step> {
+// Returns the side of the first turn after `moves[at]`, if it's close to where that move begins.
+fn side_of_close_turn(moves: [Move], at: Size) -> Side? {
+  var meters = 0
+  for next in at + 1..moves.size {
+    meters += moves[next - 1].leg.meters
+    if meters > max_meters_to_turn { return none }
+    if moves[next].turn != :straight { return moves[next].turn?.side() }
+  }
+
+  none
+}
+
+// Says whether the walker could take a way where `moves[at]` begins for their next turn.
+fn has_wrong_turn(moves: [Move], junctions: [Junction], at: Size) -> Bool {
+  proved require 1 <= at < moves.size
+
+  claim result == could_turn_too_soon(moves, junctions, at)
+
+  side = side_of_close_turn(moves, at) else return false
+  heading = moves[at - 1].leg.arriving
+  junctions[moves[at].leg.from].ways.any(way => compass.turn_between(heading, way).side() == side)
+}
+
+// The moves are those of one day.
+fn fold(moves: [Move], junctions: [Junction]) -> List<Step> {
   claim result.flat_map(step => step) == moves
-  claim is_well_folded(result)
-  claim every junctions: List<Junction> {
-    if are_true_moves(moves, junctions) {
-      every step in result { are_true_moves(step, junctions) }
-    }
+  claim is_well_folded(result, junctions)
+  claim if are_true_moves(moves, junctions) {
+    every step in result { are_true_moves(step, junctions) }
   }
 
   var steps = List<Step>(), step = List<Move>()
-  for move in moves {
-    if not step.is_empty() and move.is_eventful() { steps.push(replace(edit step, [])) }
+  for at, move in moves {
+    invariant moves_of(steps) + step == moves[..at]
+    invariant at == 0 or is_a_step(step, moves_of(steps).size, moves, junctions)
+    invariant every k, each in steps {
+      is_a_step(each, moves_of(steps[..k]).size, moves, junctions)
+    }
+
+    if at > 0 and (move.is_eventful() or has_wrong_turn(moves, junctions, at)) {
+      steps.push(replace(edit step, []))
+    }
+
     step.push(move)
   }
 

@@ -11,7 +11,7 @@ fn legs_with(bearings: [(compass.Bearing, compass.Bearing)]) -> List<Leg> {
 
 fn turns_by_step(legs: [Leg]) -> List<List<Turn?>> {
   junctions = List.filled(legs.size + 1, Junction { name: "", is_place: false })
-  fold(moves_along(legs, junctions)).map(step => step.map(move => move.turn))
+  fold(moves_along(legs, junctions), junctions).map(step => step.map(move => move.turn))
 }
 
 test "junctions are folded together until there's a turn" {

@@ -175,7 +175,7 @@ pub fn plan(trail: Trail, choices: Choices) -> Itinerary {
   }
 
   claim if succeeds {
-    every day in result.days { directions.is_well_folded(day) }
+    every day in result.days { directions.is_well_folded(day, trail.junctions) }
   }
 
   claim if succeeds {
