@@ -1391,6 +1391,25 @@ test "list says where there are beds" with scenarios {
   })
 }
 
+test "a side way on the path's own bearing is refused" with scenarios {
+  text = """
+    trail T
+    place Aldea
+      walk 500 m, bearing 0, on the road
+    junction
+      side 5
+      walk 500 m, bearing 5
+    place Castro
+    """
+  with_trail(text, () => {
+    expect_failure(
+      "{each("check", "list", "cards")} t",
+      1,
+      `t:6: the junction's own path leaves on bearing 5, so the "side" needs one of its own`,
+    )
+  })
+}
+
 test "check warns of names that only hold in one direction" with scenarios {
   with_trail(hill, () => {
     expect_output("check t", "The trail can be walked both ways, with 0 warnings.")
