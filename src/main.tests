@@ -1555,8 +1555,11 @@ test "check warns at each end that an earlier alternative has too, in line order
       expected.push("line {lines.size}: warning: {message}\n")
     }
 
-    if line.starts_with("from ") {
-      lines.push(sketches.pick<Text>(edit rng, ["", "# A", "side 0"]))
+    if line.strip_prefix("from ") is some(name) {
+      id = sketch.spots.find_where(spot => spot.name == name) else panic("it's on the main path")
+      free = [0, 1, 2].first_where(side => not sketch.main_exits(id).has(side))
+        else panic("the main path has two bearings at most")
+      lines.push(sketches.pick<Text>(edit rng, ["", "# A", "side {free}"]))
     }
   }
 

@@ -137,6 +137,44 @@ test "a generated trail is read with its junctions, and every way out of each" (
   expect found.map(junction => Set.of(junction.ways.map(way => Int(way)))) == sketch.exits()
 }
 
+// Returns the spot that each line describes or names, if any.
+fn spots_by_line(sketch: Sketch, lines: [Text]) -> List<Int?> {
+  var described = 0, ids = List<Int?>()
+  for line in lines {
+    match line.cut(' ') {
+      ("place" | "junction", _) => {
+        ids.push(described)
+        described += 1
+      }
+      ("from" | "to", some(name)) => ids.push(sketch.spots.find_where(spot => spot.name == name))
+      else => ids.push(none)
+    }
+  }
+
+  ids
+}
+
+test "a side way is refused on its junction's own path, and is a way out on any other bearing" (
+  seed: u64,
+) {
+  var rng = random.new(seed)
+  sketch = sketches.generate(edit rng, main_legs: 3, detours: 2)
+  (lines, exits) = (sketch.file().lines().map(line => "{line}"), sketch.exits())
+  for at, spot in spots_by_line(sketch, lines) {
+    id = spot else continue
+    for bearing in exits[id].keys() + [rng.below(360)] {
+      text = (lines[..at + 1] + ["side {bearing}"] + lines[at + 1..]).join("\n")
+      if sketch.own_exits(id).has(bearing) {
+        expect complaint(text).ends_with("bearing {bearing}, so the \"side\" needs one of its own")
+      } else if lines[at].starts_with("to ") {
+        expect complaint(text).ends_with(`only another alternative can follow "to"`)
+      } else {
+        expect read(text).junctions[id].ways.has(bearing)
+      }
+    }
+  }
+}
+
 // These are all the characters that Unicode says must end a line.
 const line_ends: List<Text> = [
   "\n",

@@ -96,6 +96,15 @@ pub fn Sketch.main_exits(self, id: Int) -> List<Int> {
   exits
 }
 
+// The bearings on which a spot's own path leaves it. That's a detour only if it's off the main
+// path.
+pub fn Sketch.own_exits(self, id: Int) -> List<Int> {
+  if id <= @main.size { return @main_exits(id) }
+  hops = @detours.flat_map(detour => detour.hops)
+  hops.filter(hop => hop.from == id).map(hop => hop.leaving)
+    + hops.filter(hop => hop.to == id).map(hop => (hop.arriving + 180) % 360)
+}
+
 // A file is refused if a detour parts from the main path on that path's own bearing.
 fn Sketch.is_main_bearing(self, id: Int, bearing: Int) -> Bool { @main_exits(id).has(bearing) }
 
@@ -135,8 +144,17 @@ pub fn generate(edit rng: Rng, main_legs: Int, detours: Int) -> Sketch {
   for _ in 0..detours { sketch.add_detour(edit rng) }
   sketch.add_sides_at(edit rng, 0, [sketch.main[0].leaving])
   sketch.add_sides_at(edit rng, main_legs, [sketch.main[main_legs - 1].arriving + 180])
+  sketch.drop_sides_on_own_paths()
   sketch.add_beds(edit rng)
   sketch
+}
+
+// A file is refused if it has one.
+fn Sketch.drop_sides_on_own_paths(edit self) {
+  for id in 0..@spots.size {
+    own = @own_exits(id)
+    @spots[id].sides.retain(side => not own.has(side))
+  }
 }
 
 fn Sketch.add_beds(edit self, edit rng: Rng) {
