@@ -1,5 +1,10 @@
 # Notes
 
+## Open questions
+- Should a `side` be allowed under `to`? The ticket on side ways says which is the junction's own path
+  there, but only another alternative has ever been allowed after `to`. So any `side` there is still a
+  mistake, and one on the main path's bearing gets the message that it would under `from`.
+
 ## Rules that must always hold
 1. On the walk home, every left is a right and every climb is a descent.
 2. The walk home is exactly as long as the walk out, to the meter.
@@ -21,6 +26,7 @@
 13. `--brief` never changes my route, my nights or my totals.
 14. If I pass a way on the side of my next turn, at most 100 m before it on the same card, my card has
     a step there.
+15. No `side` is accepted on the bearing of its junction's own path.
 
 ## Other rules
 - A change of heading is straight on up to 20°, "bear" up to 60°, "turn" up to 120°, "turn sharp" up
@@ -46,6 +52,8 @@
   card says that the ways are "ahead or on your right", or "ahead or on your left".
 - Ways that leave a junction on the same bearing count as one. So an alternative that leaves or
   rejoins on the main path's own bearing is refused: it should end where the two really part.
+- A `side` on its path's onward bearing is reported at the `walk` line that gives that bearing, unless
+  it's under `from`. The message has the bearing as a number below 360, so `side 360` is "bearing 0".
 - Two alternatives may leave a junction on the same bearing. `check` warns once at each `from` or `to`
   line whose junction and bearing an earlier alternative has too, and names the first such one. At a
   `to`, the bearing is the one you'd set off on to walk it backward. A side trip doesn't share with

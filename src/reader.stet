@@ -13,7 +13,7 @@ type Position =
   | unstarted
   | at_junction(JunctionId)
   | walking(from: JunctionId, walk: Walk, landmarks: List<Landmark>)
-  | rejoined
+  | rejoined(JunctionId)
 
 type Reader {
   title: Text,
@@ -63,7 +63,8 @@ fn Reader.new(first: Statement) -> Reader {
 }
 
 fn Reader.add(edit self, statement: Statement) {
-  if @position is :rejoined and statement is not :alternative(_) {
+  if @position is :rejoined(id) and statement is not :alternative(_) {
+    if statement is :side(bearing) and @is_main_bearing(id, bearing) { fail hidden_side(bearing) }
     fail mistake("only another alternative can follow \"to\"")
   }
 
@@ -71,10 +72,7 @@ fn Reader.add(edit self, statement: Statement) {
     :trail(_) => fail mistake("a file describes only one trail")
     :place(name) => @add_junction(Junction { name, is_place: true })
     :junction(name) => @add_junction(Junction { name, is_place: false })
-    :side(bearing) => {
-      :at_junction(id) = @position else fail mistake("a side way has to follow its junction")
-      @junctions[id].ways.add(bearing)
-    }
+    :side(bearing) => @add_side(bearing)
     :beds => @add_beds()
     :walk(walk) => @start_walk(walk)
     :landmark(landmark) => @add_landmark(landmark)
@@ -107,6 +105,32 @@ fn Reader.add_junction(edit self, junction: Junction) {
 // The "from" line is at a junction too, but it doesn't describe one.
 fn Reader.has_just_left_main_path(self) -> Bool { not @alternative.is_empty() and @legs.is_empty() }
 
+fn Reader.is_way_back(self, bearing: Bearing) -> Bool {
+  @legs.last() is some(leg) and compass.opposite(leg.arriving) == bearing
+}
+
+fn Reader.is_main_bearing(self, id: JunctionId, bearing: Bearing) -> Bool {
+  follows_onward = id < @main.size and @main[id].leaving == bearing
+  follows_back = id > 0 and compass.opposite(@main[id - 1].arriving) == bearing
+  follows_onward or follows_back
+}
+
+// Ways on one bearing count as one, so no card would know of this one.
+fn hidden_side(bearing: Bearing) -> Mistake {
+  mistake(
+    "the junction's own path leaves on bearing {bearing}, so the \"side\" needs one of its own"
+  )
+}
+
+fn Reader.add_side(edit self, bearing: Bearing) {
+  :at_junction(id) = @position else fail mistake("a side way has to follow its junction")
+  if @is_way_back(bearing) or (@has_just_left_main_path() and @is_main_bearing(id, bearing)) {
+    fail hidden_side(bearing)
+  }
+
+  @junctions[id].ways.add(bearing)
+}
+
 fn Reader.add_beds(edit self) {
   misplaced = mistake("\"beds\" has to follow a place or a named junction")
   :at_junction(id) = @position else fail misplaced
@@ -116,7 +140,13 @@ fn Reader.add_beds(edit self) {
 
 fn Reader.start_walk(edit self, walk: Walk) {
   :at_junction(from) = @position else fail mistake("a walk has to follow a place or a junction")
-  if @has_just_left_main_path() { @check_parting(from, walk.leaving) }
+  if @has_just_left_main_path() {
+    @check_parting(from, walk.leaving)
+  } else if @junctions[from].ways.has(walk.leaving) and not @is_way_back(walk.leaving) {
+    // The junction has only just been described, so its other ways are all from "side" lines.
+    fail hidden_side(walk.leaving)
+  }
+
   for meters in [walk.meters, walk.climb, walk.descent] {
     @all_meters = @all_meters.checked_add(meters) else fail mistake("that's too far to add up")
   }
@@ -180,7 +210,7 @@ fn Reader.rejoin_main_path(edit self, name: Str) {
   if @alternative.is_empty() { fail mistake("only an alternative ends with \"to\"") }
   to = @main_junction(name)
   @end_walk(to)
-  @position = :rejoined
+  @position = :rejoined(to)
 
   described = replace(edit @legs, [])
   from = described[0].from
@@ -205,16 +235,14 @@ fn Reader.main_junction(self, name: Str) -> JunctionId {
 
 // If two paths left a junction on one bearing, no direction could tell them apart.
 fn Reader.check_parting(self, id: JunctionId, bearing: Bearing) {
-  follows_onward = id < @main.size and @main[id].leaving == bearing
-  follows_back = id > 0 and compass.opposite(@main[id - 1].arriving) == bearing
-  if follows_onward or follows_back {
+  if @is_main_bearing(id, bearing) {
     fail mistake("\"{@alternative}\" has the main path's own bearing at \"{@junctions[id].name}\"")
   }
 }
 
 fn Reader.end_path(edit self) {
   if not @alternative.is_empty() {
-    if @position is not :rejoined { fail mistake("\"{@alternative}\" has to end with \"to\"") }
+    if @position is not :rejoined(_) { fail mistake("\"{@alternative}\" has to end with \"to\"") }
     return
   }
 

@@ -102,6 +102,14 @@ test "lines that don't make an alternative are refused" {
     == `8: "X" has the main path's own bearing at "B"`
 }
 
+test "a side way on its own path is refused at the first line that shows it" {
+  hidden = "the junction's own path leaves on bearing 0, so the \"side\" needs one of its own"
+  expect complaint("trail T;place A;side 360;side 9;walk;") == "5: {hidden}"
+  expect complaint("trail T;place A;walk 5 m, bearing 180;junction;side 0;walk;") == "5: {hidden}"
+  expect complaint("trail T;place A;walk;place B;alternative X;from A;side 0;walk;")
+    == "7: {hidden}"
+}
+
 test "beds go under a place or a named junction, among its side ways and as often as you like" {
   spot = each("place", "junction")
   details = each("beds\nside 9", "side 9\nbeds", "beds\nside 9\nbeds\nbeds")
