@@ -1391,6 +1391,20 @@ test "list says where there are beds" with scenarios {
   })
 }
 
+test "beds that are written after a name are refused" with scenarios {
+  text = """
+    trail T
+    place Aldea
+      walk 5000 m, bearing 0
+    place Borda (beds)
+      walk 5000 m, bearing 0
+    place Castro
+    """
+  with_trail(text, () => {
+    expect_failure("{each("check", "list", "cards")} t", 1, `t:4: "beds" goes on a line of its own`)
+  })
+}
+
 test "a side way on the path's own bearing is refused" with scenarios {
   text = """
     trail T
