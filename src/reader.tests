@@ -243,6 +243,35 @@ test "a figure that's written after a name is never taken for part of it" (seed:
   panic("the figure in \"{lines[at]}\" was lost")
 }
 
+// Writes that there are beds as `list` does, or after a comma, in any case and spacing.
+fn beds_after_name(edit rng: random.Rng) -> Text {
+  var word = "", text = ""
+  for letter in "beds".bytes {
+    word.push(if rng.chance(0.3) { letter.upper_ascii() } else { letter })
+  }
+
+  parts: List<Text> = if rng.chance(0.5) { ["(", word, ")"] } else { [",", word] }
+  for part in parts + [""] {
+    text.add(sketches.pick<Text>(edit rng, ["", " ", "  ", "\t", "\u{a0}"]) + part)
+  }
+
+  text
+}
+
+test "no place or junction can seem to have beds by its name alone" (seed: u64) {
+  var rng = random.new(seed)
+  lines = sketches.generate(edit rng, main_legs: 3, detours: 2).file().lines().map(line => "{line}")
+  for at, line in lines {
+    if not line.starts_with("place ") and not line.starts_with("junction ") { continue }
+    var changed = copy lines
+    changed[at].add(beds_after_name(edit rng))
+    expect read(changed.join("\n")) fails FileError {
+      line_number: at + 1,
+      message: `"beds" goes on a line of its own`,
+    }
+  }
+}
+
 type Slip =
   | starts_at_junction
   | reuses_name

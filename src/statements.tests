@@ -74,3 +74,10 @@ test "a name can have those words in it, and numbers too" {
   expect parse("place {name}") == :place(name)
   expect parse("landmark 0 m, here, a spring, down 20 m") is some(:landmark(_))
 }
+
+test "a name can have beds in it in any other way" {
+  name = each("the reed beds", "Beds", "Borda (reed beds)", "Borda, bedsits", "Borda (beds) turn")
+  expect parse("place {name}") == :place(name)
+  expect parse("junction {name}") == :junction(name)
+  expect parse("landmark 0 m, left, a hostel (beds)") is some(:landmark(_))
+}
