@@ -45,8 +45,8 @@ pub fn parse(line: Str) -> Statement? {
   (keyword, rest) = cut_at(text, ' ')
   match keyword {
     "trail" => :trail(parse_name(keyword, rest))
-    "place" => :place(apart_from("side", parse_name(keyword, rest)))
-    "junction" => :junction(apart_from("side", rest))
+    "place" => :place(parse_junction(parse_name(keyword, rest)))
+    "junction" => :junction(parse_junction(rest))
     "side" => :side(parse_bearing(rest))
     "beds" if rest.is_empty() => :beds
     "beds" => fail mistake("expected nothing after \"beds\", but found \"{rest}\"")
@@ -121,6 +121,16 @@ fn parse_walk(text: Str) -> Walk {
 
   (leaving, arriving) = bearings else fail mistake("a walk needs a bearing")
   Walk { meters, climb: climb else 0, descent: descent else 0, leaving, arriving, way }
+}
+
+// Beds that are written after the name would look real in the list, but no plan would find them.
+fn parse_junction(name: Str) -> Text {
+  packed = name.replace(" ", "").lower_ascii()
+  if packed.ends_with("(beds)") or packed.ends_with(",beds") {
+    fail mistake("\"beds\" goes on a line of its own")
+  }
+
+  apart_from("side", name)
 }
 
 fn parse_way(name: Str) -> Text {
