@@ -1391,6 +1391,44 @@ test "list says where there are beds" with scenarios {
   })
 }
 
+test "a comment at the end of a line isn't printed" with scenarios {
+  text = """
+    trail Over the hill # second draft
+    place Aldea #
+      walk 500 m, bearing 0, on the road # tarred, up 40 m?
+    junction # ask Ana
+      side 0\t# to the farm
+      walk 500 m, bearing 90 # by compass
+    junction marker #12 # repainted
+      walk 500 m, bearing 0
+    junction the reed beds
+      walk 500 m, bearing 270
+    place Castro
+    """
+  with_trail(text, () => {
+    expect_output(
+      "cards t",
+      """
+        Over the hill
+
+        Aldea to Castro
+        2 km
+
+             km
+          0.000  Leave Aldea heading north (0°) on the road.
+                 Walk 500 m.
+          0.500  At the junction, turn right.
+                 Walk 500 m.
+          1.000  At marker #12, turn left.
+                 Walk 500 m.
+          1.500  At the reed beds, turn left.
+                 Walk 500 m.
+          2.000  Arrive at Castro.
+        """,
+    )
+  })
+}
+
 test "beds that are written after a name are refused" with scenarios {
   text = """
     trail T
