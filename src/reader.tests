@@ -201,6 +201,7 @@ test "however a line ends, the file is read as the same trail or refused at that
   var lines = file.lines().map(line => "{line}")
   at = rng.below(lines.size - 1)
   if rng.chance(0.3) { lines.insert(at, "# A comment") }
+  if rng.chance(0.3) { lines[at].add(some_comment(edit rng)) }
   lines[at].add(each(line_ends) + lines[at + 1])
   _ = lines.remove(at + 1)
 
@@ -212,9 +213,41 @@ test "however a line ends, the file is read as the same trail or refused at that
   expect found == read(file)
 }
 
+// Makes a comment of words that would mean something, or be a mistake, anywhere else in a line.
+fn some_comment(edit rng: random.Rng) -> Text {
+  blanks: List<Text> = [" ", "\t", " \t "]
+  words: List<Text> = ["", "ask Ana", "#", "#12", ", up 4 m", "side 9", "(beds)", "left", "\u{1b}"]
+  var comment = sketches.pick(edit rng, blanks) + "#"
+  for _ in 0..rng.below(4) {
+    comment.add(sketches.pick(edit rng, blanks) + sketches.pick(edit rng, words))
+  }
+
+  comment
+}
+
+test "with a comment on any of its lines, a file is the same trail" (seed: u64) {
+  var rng = random.new(seed)
+  file = sketches.generate(edit rng, main_legs: 4, detours: 2).file().replace("cairn ", "cairn #")
+  commented =
+    file.lines().map(line => if rng.chance(0.7) { line + some_comment(edit rng) } else { line })
+  expect read(commented.join(each("\n", "\r\n"))) == read(file)
+}
+
+test "a comment neither causes a mistake nor hides one" (seed: u64) {
+  var rng = random.new(seed)
+  lines = (sample + "\nalternative X\nfrom A\nwalk 9 m, bearing 80\nto B").lines()
+  for at, line in lines {
+    var changed = lines.map(each => "{each}")
+    changed[at] = line[..rng.between(0, line.size)]
+    expected = complaint(changed.join("\n"))
+    changed[at].add(some_comment(edit rng))
+    expect complaint(changed.join("\n")) == expected
+  }
+}
+
 // Writes a figure after a name, in one of the ways that a volunteer might.
 fn run_on(edit rng: random.Rng, name: Str, keyword: Str, value: Str) -> Text {
-  before = sketches.pick<Text>(edit rng, [" ", ", ", ",", "; ", " - ", " (", " —", "\t", " # "])
+  before = sketches.pick<Text>(edit rng, [" ", ", ", ",", "; ", " - ", " (", " —", "\t", " #"])
   capitalized = keyword[..1].upper_ascii() + keyword[1..]
   word = sketches.pick<Text>(edit rng, [keyword, capitalized, keyword.upper_ascii()])
   between = sketches.pick<Text>(edit rng, [" ", "", ": ", " ~", "="])

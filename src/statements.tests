@@ -81,3 +81,11 @@ test "a name can have beds in it in any other way" {
   expect parse("junction {name}") == :junction(name)
   expect parse("landmark 0 m, left, a hostel (beds)") is some(:landmark(_))
 }
+
+test "a # is part of a name unless it stands between spaces or tabs, or ends the line after one" {
+  name = each("marker #12", "C# minor", "gate#", "## 5", "#1")
+  expect parse("junction {name}{each("", " #", "\t#\tnew # or old")}") == :junction(name)
+  expect parse("place A\u{a0}# 5") == :place("A # 5")
+  expect parse("place A #\u{a0}5") == :place("A # 5")
+  expect parse(each("#12", " #a # b", "#")) is none
+}
