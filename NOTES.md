@@ -27,6 +27,7 @@
 14. If I pass a way on the side of my next turn, at most 100 m before it on the same card, my card has
     a step there.
 15. No `side` is accepted on the bearing of its junction's own path.
+16. Adding a comment to a line never changes a card.
 
 ## Other rules
 - A change of heading is straight on up to 20°, "bear" up to 60°, "turn" up to 120°, "turn sharp" up

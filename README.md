@@ -66,8 +66,9 @@ With `cards` and `--reverse`, that prints:
       2.500  Arrive at Aldea.
 
 The file is UTF-8, and its lines end with LF or CR LF. Indentation doesn't matter, and a line that
-begins with `#` is a comment. The main path comes first. It begins and ends at a place, and has one
-walk between each two junctions.
+begins with `#` is a comment. So is the rest of any line, from a `#` that has a space or a tab before
+it, and a space, a tab or the line's end after it. "marker #12" is still a name. The main path comes
+first. It begins and ends at a place, and has one walk between each two junctions.
 
 | Line | Meaning |
 |-|-|

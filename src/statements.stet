@@ -31,12 +31,12 @@ pub fn mistake(message: Str) -> Mistake { Mistake { message } }
 
 // Returns none for a blank line or a comment.
 pub fn parse(line: Str) -> Statement? {
-  // It would count as a space below, but an editor shows what follows it as a line of its own.
-  if unicode.trim(line).chars.any(c => is_line_break(c)) {
+  (content, comment) = cut_comment(line)
+  if has_stray_break(content) or has_stray_break(comment) {
     fail mistake("the line has a stray line break in it: lines end with LF or CR LF")
   }
 
-  text = unicode.words(line).join(" ")
+  text = unicode.words(content).join(" ")
   if text.is_empty() or text.starts_with("#") { return none }
   if text.chars.any(c => c.is_unsafe_to_print()) {
     fail mistake("the line has a control character in it")
@@ -60,6 +60,22 @@ pub fn parse(line: Str) -> Statement? {
 }
 
 pub fn parse_lines(text: Str) -> List<Statement?> { text.lines().map(line => parse(line)) }
+
+// Returns the text before the first "#" that stands by itself after a space or a tab, and the rest.
+fn cut_comment(line: Str) -> (Str, Str) {
+  for at in 1..line.size {
+    if line[at] == '#'
+        and line[at - 1] is ' ' | '\t'
+        and line.get(at + 1) is none | some(' ' | '\t') {
+      return (line[..at], line[at..])
+    }
+  }
+
+  (line, "")
+}
+
+// It would count as a space, but an editor shows what follows it as a line of its own.
+fn has_stray_break(text: Str) -> Bool { unicode.trim(text).chars.any(c => is_line_break(c)) }
 
 fn is_line_break(c: Char) -> Bool { c is '\u{a}'..='\u{d}' | '\u{85}' | '\u{2028}' | '\u{2029}' }
 
