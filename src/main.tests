@@ -764,6 +764,52 @@ test "no card is empty, and a side trip from a stop is walked the next morning" 
   })
 }
 
+const galicia = """
+  trail Into Galicia
+  place Villa\u{ad}franca
+    walk 28000 m, bearing 290
+  place O’Cebreiro
+    walk 21000 m, bearing 290
+  place Triacastela
+  """
+
+test "a name that was pasted in can be typed, and is printed as it's written" with scenarios {
+  with_trail(galicia, () => {
+    expect_output(
+      `cards t --from Villafranca --stop "O'Cebreiro"`,
+      """
+        Into Galicia
+        2 days, 49 km
+
+        Day 1 of 2: Villa\u{ad}franca to O’Cebreiro
+        28 km
+
+              km
+           0.000  Leave Villa\u{ad}franca heading west (290°).
+                  Walk 28 km.
+          28.000  Arrive at O’Cebreiro.
+
+        Day 2 of 2: O’Cebreiro to Triacastela
+        21 km
+
+              km
+           0.000  Leave O’Cebreiro heading west (290°).
+                  Walk 21 km.
+          21.000  Arrive at Triacastela.
+        """,
+    )
+  })
+}
+
+test "it can be typed after from and to as well, and as an alternative's name" with scenarios {
+  rest = "from Villafranca\nwalk 9 m, bearing 0 to 0\nto O'Cebreiro"
+  with_trail("{galicia}\nalternative L‘Alto\n{rest}\nalternative Low\n{rest}", () => {
+    expect run_command(`cards t --via "l'alto" --to "O‘Cebreiro"`).stdout
+      .contains("Via L‘Alto\n\nVilla\u{ad}franca to O’Cebreiro\n9 m\n")
+    expect run_command("check t").stdout.contains(`"L‘Alto" and "Low" leave O’Cebreiro on the same`)
+  })
+}
+
 test "a stop has to be on the chosen route" with scenarios {
   with_trail(valley, () => {
     expect_failure("cards t --stop Lugo", 1, `no place is named "Lugo"`)
