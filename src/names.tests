@@ -1,0 +1,64 @@
+import random { Rng }
+import ./partings
+import ./reader
+import ./sketches
+import ./statements
+
+// One of the ways to write "Peña d'Orvilla": its accent, its apostrophe and its soft hyphens.
+type Spelling = List<Text>
+
+fn some_spelling(edit rng: Rng) -> Spelling {
+  [
+    sketches.pick<Text>(edit rng, ["Peña", "Pena", "Péna"]),
+    sketches.pick<Text>(edit rng, ["'", "’", "‘"]),
+    sketches.pick<Text>(edit rng, ["Orvilla", "Or\u{ad}villa", "Or\u{ad}vi\u{ad}lla\u{ad}"]),
+  ]
+}
+
+fn written(spelling: Spelling) -> Text { "{spelling[0]} d{spelling[1]}{spelling[2]}" }
+
+const respects = [0, 1, 2]
+
+fn some_spellings(edit rng: Rng) -> List<Spelling> {
+  Set.of(List.filled_by(rng.between(1, 4), _ => some_spelling(edit rng))).keys()
+}
+
+test "only what tells the names apart has to be typed, and a name is never guessed" (seed: u64) {
+  var rng = random.new(seed)
+  for _ in 0..20 {
+    (known, typed) = (some_spellings(edit rng), some_spelling(edit rng))
+    found = Index(known.map(each => written(each))).find(written(typed).upper_ascii())
+
+    telling = respects.filter(i => known.any(each => each[i] != known[0][i]))
+    if known.find_where(each => telling.all(i => each[i] == typed[i])) is some(meant) {
+      expect found == meant
+    }
+
+    // Something that was typed speaks for the name that's found, against each of the others.
+    position = found else continue
+    for other in known.filter(each => each != known[position]) {
+      expect respects.any(i => known[position][i] == typed[i] and other[i] != typed[i])
+    }
+  }
+}
+
+test "from and to find a junction as a walker would, but need its accents" (seed: u64) {
+  var rng = random.new(seed)
+  (known, typed) = (some_spellings(edit rng), some_spelling(edit rng))
+  main = known.map(each => "place {written(each)}\nwalk 9 m, bearing 0\n").join("")
+  trip = "from {written(typed)}\nwalk 9 m, bearing 90\nto {written(typed)}"
+  text = "trail T\n{main}place End\nalternative X\n{trip}\nalternative Y\n{trip}"
+
+  fitting = known.map(each => if each[0] == typed[0] { written(each) } else { "" })
+  meant = Index(fitting).find(written(typed))
+  trail = reader.read(text) catch e {
+    expect meant is none and e.message.ends_with("isn't on the main path")
+    expect known.count(each => each[0] == typed[0]) != 1
+    return
+  }
+
+  id = trail.alternatives[0].start
+  expect meant == id and trail.alternatives[0].end == id
+  warnings = partings.warnings(statements.parse_lines(text))
+  expect warnings.count(each => each.message.contains("leave {written(known[id])} on")) == 2
+}
