@@ -86,6 +86,11 @@
 - No two junctions share a name, and no two alternatives do, ignoring case and spacing. On the command
   line accents can be left out too, unless they're what tells two names apart. They can be added as
   well, so "A Peña" finds "A Pena" if no other name is like it. The card prints the name it found.
+- Wherever a name is typed, which includes a file's `from` and `to` lines, ’, ‘ and ' match each other
+  and soft hyphens don't count, unless they're what tells two names apart. Then a name that has them as
+  typed is taken before one that only has the accents as typed. If the apostrophes point to one name
+  and the soft hyphens to another, neither is found. `from` and `to` still need a name's accents, and
+  choose among the junctions above them in the file.
 - A name is refused if it seems to have swallowed a figure, which is a number after "up", "down",
   "bearing" or "landmark" in a way's name, "side" in a junction's, or "landmark" in a landmark's.
 - Names are printed as written, in both directions. Distances are never rounded.

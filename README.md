@@ -15,6 +15,8 @@ in either direction.
 - `list` shows the places and which have beds, and the alternatives and which can't be chosen together.
 - `cards` prints a card for each day. Repeat `--via` and `--stop` as often as you like, in any order.
   `--from` and `--to` keep to one section. `--from` is where you set out, with `--reverse` too.
+  A name needn't have the file's case, accents, kind of apostrophe or soft hyphens, unless the last
+  three are what tells two names apart.
   `--max-day` adds nights at beds, so that no day is over that many kilometers. It takes the fewest
   days, and makes them as even as it can. If no plan fits, it names the longest stretch with no beds.
   `--brief` prints short cards for a pocket, without each step's "Walk …" line and the small print

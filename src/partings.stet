@@ -24,14 +24,17 @@ pub fn warnings(lines: [Statement?]) -> List<Warning> {
 
 // Returns them in the file's order, with each junction's name as its own line has it.
 fn ends_in(lines: [Statement?]) -> List<End> {
-  var ends = List<End>(), spellings = Map<Text, Text>()
+  var ends = List<End>(), spellings = List<Text>(), known = names.Index([])
   var alternative = "", start: (Int, Text)? = none, arriving: Bearing = 0
   for index, line in lines {
     statement = line else continue
     match statement {
-      :place(name) | :junction(name) => spellings[names.key(name)] = name
+      :place(name) | :junction(name) => {
+        known.add(name, spellings.size)
+        spellings.push(name)
+      }
       :alternative(name) => alternative = name
-      :from(name) => start = (index + 1, spellings[names.key(name)])
+      :from(name) => start = (index + 1, spellings[position_of(known, name)])
       :walk(walk) => {
         if start.take() is some((line_number, junction)) {
           ends.push(End { line_number, alternative, junction, bearing: walk.leaving })
@@ -40,7 +43,7 @@ fn ends_in(lines: [Statement?]) -> List<End> {
         arriving = walk.arriving
       }
       :to(name) => {
-        (junction, bearing) = (spellings[names.key(name)], compass.opposite(arriving))
+        (junction, bearing) = (spellings[position_of(known, name)], compass.opposite(arriving))
         ends.push(End { line_number: index + 1, alternative, junction, bearing })
       }
       :trail(_) | :side(_) | :beds | :landmark(_) => {}
@@ -48,4 +51,8 @@ fn ends_in(lines: [Statement?]) -> List<End> {
   }
 
   ends
+}
+
+fn position_of(known: names.Index, name: Str) -> Size {
+  known.find(name, needs_accents: true) else panic("the reader found this junction")
 }

@@ -18,7 +18,7 @@ type Position =
 type Reader {
   title: Text,
   junctions: List<Junction> = [],
-  ids_by_name: Map<Text, JunctionId> = Map(),
+  ids_by_name: names.Index = names.Index([]),
   main: List<Leg> = [],  // This is empty until the whole main path has been read.
   alternatives: Map<Text, Alternative> = Map(),  // By the keys of their names.
   alternative: Text = "",  // The name of the one that's being read, if any.
@@ -89,15 +89,11 @@ fn Reader.add_junction(edit self, junction: Junction) {
 
   id = @junctions.size
   if id == 0 { check_end_of_trail(junction) }
-  if not junction.name.is_empty() {
-    key = names.key(junction.name)
-    if @ids_by_name.has(key) {
-      fail mistake("\"{junction.name}\" has already been described")
-    }
-
-    @ids_by_name[key] = id
+  if @ids_by_name.has(junction.name) {
+    fail mistake("\"{junction.name}\" has already been described")
   }
 
+  @ids_by_name.add(junction.name, id)
   @junctions.push(junction)
   if @position is :unstarted { @position = :at_junction(id) } else { @end_walk(id) }
 }
@@ -229,7 +225,7 @@ fn Reader.rejoin_main_path(edit self, name: Str) {
 }
 
 fn Reader.main_junction(self, name: Str) -> JunctionId {
-  if @ids_by_name.get(names.key(name)) is some(id) and id <= @main.size { return id }
+  if @ids_by_name.find(name, needs_accents: true) is some(id) and id <= @main.size { return id }
   fail mistake("\"{name}\" isn't on the main path")
 }
 
