@@ -147,8 +147,8 @@ Checked on every run: that the paths which were read join up, that each landmark
 walk, and that the alternatives are in order, end on the main path and begin with a walk of their own.
 
 Only tested:
-- That the trail is what its file says, including its `side` and `beds` lines, and which mistakes are
-  refused.
+- That the trail is what its file says, including its `side` and `beds` lines, that a comment changes
+  nothing, and which mistakes are refused, such as a `side` on its path's own bearing.
 - Matching a typed name, and reading the command line, including the kilometers of `--max-day`.
 - That a tie between equally even plans goes to the longest first day, and which stretch is named
   when no plan fits.

@@ -40,3 +40,13 @@ awk 'BEGIN {
 "$PROGRAM" check large.trail > warnings
 test "$(grep -c '"A0" and "B[0-9]*" leave P[05] on the same bearing' warnings)" = 20000
 grep -qF 'with 20,000 warnings' warnings
+
+# A way leaves on the left at every meter for 100 km, and then the trail turns left.
+awk 'BEGIN {
+  print "trail Close\nplace Start"
+  for (i = 1; i < 100000; i++) print "walk 1 m, bearing 0\njunction O’P" i " # remark\nside 270"
+  print "walk 1 m, bearing 0\njunction\nwalk 1 m, bearing 270\nplace End"
+}' > close.trail
+"$PROGRAM" cards close.trail --brief --from "O'P1" > close
+test "$(grep -c 'continue straight' close)" = 100
+grep -qF '99.899  At O’P99900, continue straight.' close
