@@ -256,6 +256,9 @@ fn find_section(trail: Trail, choices: Choices) -> Section {
   prove if choices.is_reversed { route.retraces_all(legs, out) } else { legs == out }
   proof if choices.is_reversed { retracing_passes_the_same(legs, out, chosen) }
   proof stops_are_passed(trail, choices.stops, out)
+
+  // The section joins up, whichever way it's walked.
+  prove legs.size == 0 or leads(legs, places.from, places.to)
   check_section(trail, legs, places, chosen)
   Section { via, legs, stops: places.stops }
 }

@@ -243,8 +243,5 @@ proof fn a_choice_of_halts_is_a_plan(
   stages.no_fixed_halt_is_passed(chosen, halts, halts.size - 1, limit)
   prove every at in 1..legs.size {
     if is_stop(legs, stops, at) { bounds.has(at) }
-  } by {
-    spec k = position_of(at, halts)
-    prove halts[k].at == at and halts[k].is_fixed
   }
 }

@@ -136,6 +136,8 @@ pub fn choose(halts: [Halt], limit: Int) -> List<Int> {
 
     reached = best[reached].next
     chosen.push(reached)
+
+    // The squares so far grow by as much as the best way onward loses.
     proof last_day_adds_its_square(chosen, halts)
   }
 
@@ -159,6 +161,7 @@ fn best_from(halts: [Halt], best: [Onward], from: Size, limit: Int) -> Onward {
 
   var found = by_way_of(halts, best, from, from + 1)
   for next in from + 2..halts.size {
+    // What's been found is always a real way onward.
     invariant is_way(found, halts, best, from, limit)
 
     // No earlier end for the first day does better.
