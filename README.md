@@ -77,11 +77,11 @@ first. It begins and ends at a place, and has one walk between each two junction
 | `trail TITLE` | Begins the file. |
 | `place NAME` | A junction that's always named on the cards, such as a village. |
 | `junction [NAME]` | One that's only mentioned if there's something to do. With a name, it can be a stop or an alternative's end. |
-| `side BEARING` | Another way out of the junction above, which could lead a walker astray. Alternatives count by themselves. It can't have a bearing on which the junction's own path leaves it, forward or backward. Under `from`, that's the main path. |
+| `side BEARING` | Another way out of the junction above, which could lead a walker astray. Alternatives count by themselves, chosen or not. It can't have a bearing on which the junction's own path leaves it, forward or backward. Under `from`, that's the main path. |
 | `beds` | One can sleep at the place or named junction above. It goes on a line of its own, before or after the `side` lines. A place or junction whose name ends in "(beds)" or ", beds", in any case or spacing, is a mistake. |
 | `walk N m, bearing A [to B][, up N m][, down N m][, on WAY]` | The leg to the next junction. A is your heading as you set off, and B as you arrive, in degrees clockwise from north. Write whole meters, with no separators. |
 | `landmark N m, left\|right\|here, NAME` | Something N m along the walk above. `here` is on the path itself, as a bridge is. |
-| `alternative NAME`, `from JUNCTION`, …, `to JUNCTION` | Walks and junctions that replace the main path between two of its junctions. Describe it from either end. If both ends are the same, it's a side trip. |
+| `alternative NAME`, `from JUNCTION`, …, `to JUNCTION` | Walks and junctions that replace the main path between two of its junctions, so none can branch off another. Describe it from either end. If both ends are the same, it's a side trip. |
 
 A walk with no `on` is on a way with no name, and not on the way before it. So repeat `on the N-135`
 for each walk along that road, or the card may tell the walker to leave it.

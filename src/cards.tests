@@ -77,7 +77,7 @@ test "the short cards agree with the model too" (seed: u64) {
   _ = try_small_trail(seed, is_brief: true)
 }
 
-test "the short cards that are compared with the model bring up each line that rule 7 keeps" {
+test "the short cards that are compared with the model bring up each line that rule 3 keeps" {
   seen = List.filled_by(300, seed => try_small_trail(u64(seed), is_brief: true)).join("\n")
   phrases = ["Continue on", "and continue on", "Leave the lane and", ", leave the lane and"]
   expect phrases.all(phrase => seen.contains(phrase))

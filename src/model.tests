@@ -265,7 +265,7 @@ fn card(sketch: Sketch, day: [Stage], is_brief: Bool) -> Text {
         text.add("{gap}  Walk {totals(hops[index..end_of_step])}.\n")
       }
     } else if is_brief and not could_stray {
-      // A short card has only the small print that rule 7 asks for.
+      // A short card has only the small print that rule 3 asks for.
     } else if spot.is_place {
       var rest = if onward { " and continue on {hop.way}" } else { "" }
       if must_leave { rest = ", leave {stage.came_on} and continue straight" }
