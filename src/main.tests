@@ -2,99 +2,8 @@
 import random
 import server/scenarios { CommandResult, run_command, start_command, write_file }
 import ./model { Wish }
+import ./samples { hill, long_way, valley }
 import ./sketches
-
-const hill = """
-  trail Over the hill
-  place Aldea
-    walk 600 m, bearing 0 to 10, up 40 m, on the lane
-      landmark 100 m, left, a well
-  junction
-    side 280
-    walk 400 m, bearing 20, up 10 m, on the lane
-  place Barrio
-    walk 250 m, bearing 15 to 350, on the track
-      landmark 50 m, here, a gate
-  junction the cross
-    walk 1500 m, bearing 80, up 5 m, down 120 m, on the track
-  junction
-    walk 50 m, bearing 40
-  place Castro
-
-  """
-
-const valley = """
-  trail Along the valley
-  place Aldea
-    walk 1000 m, bearing 90
-  place Barrio
-    walk 1000 m, bearing 90
-  place Castro
-    walk 1000 m, bearing 90
-  place Dehesa
-
-  alternative Ridge
-  from Aldea
-    walk 800 m, bearing 0 to 90, up 300 m
-  place Alto
-    walk 1700 m, bearing 100 to 180, down 300 m
-  to Castro
-
-  alternative Río
-  from Barrio
-    walk 2100 m, bearing 180 to 0
-  to Dehesa
-
-  alternative Meadow
-  from Castro
-    walk 1200 m, bearing 170 to 10
-  to Dehesa
-
-  alternative Chapel
-  from Barrio
-    walk 150 m, bearing 0, on the steps
-  place the chapel
-    walk 150 m, bearing 180, on the steps
-  to Barrio
-  """
-
-const long_way = """
-  trail The long way
-  place Aldea
-    walk 6000 m, bearing 0, up 100 m, on the lane
-  place Borda
-    beds
-    walk 5000 m, bearing 0, up 200 m, on the lane
-      landmark 1000 m, left, a well
-  junction the cross
-    walk 3000 m, bearing 90, down 50 m, on the track
-  place Castro
-    beds
-    walk 9500 m, bearing 90, down 150 m, on the track
-  place Dehesa
-    beds
-    walk 2500 m, bearing 0, on the road
-  place Ermida
-    beds
-    walk 6000 m, bearing 0, up 30 m, on the road
-  place Fonte
-
-  alternative By the river
-  from Borda
-    walk 4000 m, bearing 90, down 20 m, on the towpath
-  place Molino
-    beds
-    side 20
-    walk 5000 m, bearing 0, up 170 m, on the towpath
-  to Castro
-
-  alternative Hermitage
-  from Castro
-    walk 2000 m, bearing 0, up 80 m
-  place San Roque
-    walk 2000 m, bearing 180, down 80 m
-  to Castro
-  """
 
 const mill = """
   trail Over the hill
@@ -134,16 +43,24 @@ const mill = """
   to Castro
   """
 
-fn with_trail(text: Str, scene: fn()) {
+// Runs the scene on a simulated machine that has the real main, and this text in the file "t".
+pub fn with_trail(text: Str, scene: fn()) {
   scenarios.run(main, autostart: false, files: [("t", text)], scene)
 }
 
-fn expect_output(arguments: Str, expected: Str) {
+pub fn expect_output(arguments: Str, expected: Str) {
   expect run_command(arguments) == CommandResult { stdout: "{expected}\n" }
 }
 
-fn expect_failure(arguments: Str, exit_code: u8, message: Str) {
+pub fn expect_failure(arguments: Str, exit_code: u8, message: Str) {
   expect run_command(arguments) == CommandResult { exit_code, stderr: "bothways: {message}\n" }
+}
+
+pub fn day_titles(arguments: Str) -> List<Text> {
+  run_command(arguments).stdout
+    .lines()
+    .filter_map(line => line.strip_prefix("Day "))
+    .map(title => "{title}")
 }
 
 test "the walk out and the walk home" with scenarios {
@@ -744,13 +661,6 @@ test "a fork at a night's stop is on the morning's card, even straight on" with 
     expect told_in_the_morning([330, 30])
       == "From the way you came in, continue straight. Of the 3 ways ahead, take the middle one."
   })
-}
-
-fn day_titles(arguments: Str) -> List<Text> {
-  run_command(arguments).stdout
-    .lines()
-    .filter_map(line => line.strip_prefix("Day "))
-    .map(title => "{title}")
 }
 
 test "no card is empty, and a side trip from a stop is walked the next morning" with scenarios {
@@ -1371,140 +1281,6 @@ test "the longest trail that's accepted can be listed, and walked both ways" wit
       each("list t", "cards t", "cards t -r", "cards t --max-day 9223372036854775.805")
     )
     expect ran.exit_code == 0 and ran.stdout.contains("9223372036854775.805 km, up 1 m, down 1 m\n")
-  })
-}
-
-test "list shows what there is to choose from" with scenarios {
-  with_trail(valley, () => {
-    expect_output(
-      "list t",
-      """
-        Along the valley
-
-        Main path: 3 km
-          0.000  Aldea
-          1.000  Barrio
-          2.000  Castro
-          3.000  Dehesa
-
-        Alternative "Ridge": 2.5 km, up 300 m, down 300 m
-          Replaces the 2 km from Aldea to Castro
-          Passes Alto
-          Can't be chosen with Chapel; Río
-
-        Alternative "Chapel": 300 m
-          A side trip from Barrio
-          Passes the chapel
-          Can't be chosen with Ridge
-
-        Alternative "Río": 2.1 km
-          Replaces the 2 km from Barrio to Dehesa
-          Can't be chosen with Ridge; Meadow
-
-        Alternative "Meadow": 1.2 km
-          Replaces the 1 km from Castro to Dehesa
-          Can't be chosen with Río
-        """,
-    )
-  })
-}
-
-test "list says where there are beds" with scenarios {
-  with_trail(long_way, () => {
-    expect_output(
-      "list t",
-      """
-        The long way
-
-        Main path: 32 km, up 330 m, down 200 m
-           0.000  Aldea
-           6.000  Borda (beds)
-          11.000  the cross
-          14.000  Castro (beds)
-          23.500  Dehesa (beds)
-          26.000  Ermida (beds)
-          32.000  Fonte
-
-        Alternative "By the river": 9 km, up 170 m, down 20 m
-          Replaces the 8 km from Borda to Castro
-          Passes Molino (beds)
-
-        Alternative "Hermitage": 4 km, up 80 m, down 80 m
-          A side trip from Castro
-          Passes San Roque
-        """,
-    )
-  })
-}
-
-test "a comment at the end of a line isn't printed" with scenarios {
-  text = """
-    trail Over the hill # second draft
-    place Aldea #
-      walk 500 m, bearing 0, on the road # tarred, up 40 m?
-    junction # ask Ana
-      side 0\t# to the farm
-      walk 500 m, bearing 90 # by compass
-    junction marker #12 # repainted
-      walk 500 m, bearing 0
-    junction the reed beds
-      walk 500 m, bearing 270
-    place Castro
-    """
-  with_trail(text, () => {
-    expect_output(
-      "cards t",
-      """
-        Over the hill
-
-        Aldea to Castro
-        2 km
-
-             km
-          0.000  Leave Aldea heading north (0°) on the road.
-                 Walk 500 m.
-          0.500  At the junction, turn right.
-                 Walk 500 m.
-          1.000  At marker #12, turn left.
-                 Walk 500 m.
-          1.500  At the reed beds, turn left.
-                 Walk 500 m.
-          2.000  Arrive at Castro.
-        """,
-    )
-  })
-}
-
-test "beds that are written after a name are refused" with scenarios {
-  text = """
-    trail T
-    place Aldea
-      walk 5000 m, bearing 0
-    place Borda (beds)
-      walk 5000 m, bearing 0
-    place Castro
-    """
-  with_trail(text, () => {
-    expect_failure("{each("check", "list", "cards")} t", 1, `t:4: "beds" goes on a line of its own`)
-  })
-}
-
-test "a side way on the path's own bearing is refused" with scenarios {
-  text = """
-    trail T
-    place Aldea
-      walk 500 m, bearing 0, on the road
-    junction
-      side 5
-      walk 500 m, bearing 5
-    place Castro
-    """
-  with_trail(text, () => {
-    expect_failure(
-      "{each("check", "list", "cards")} t",
-      1,
-      `t:6: the junction's own path leaves on bearing 5, so the "side" needs one of its own`,
-    )
   })
 }
 

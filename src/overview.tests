@@ -1,6 +1,9 @@
 import random
+import server/scenarios
+import ./main { expect_output, with_trail }
 import ./model
 import ./reader
+import ./samples { long_way, valley }
 import ./sketches
 
 test "list names just the alternatives that can't be walked together" (seed: u64) {
@@ -31,4 +34,67 @@ test "list gives each place's distance, and each path's totals on the walk out" 
     hops = if detour.from <= detour.to { detour.hops } else { model.backward(detour.hops) }
     expect listed.contains("Alternative \"{detour.name}\": {model.totals(hops)}\n")
   }
+}
+
+test "list shows what there is to choose from" with scenarios {
+  with_trail(valley, () => {
+    expect_output(
+      "list t",
+      """
+        Along the valley
+
+        Main path: 3 km
+          0.000  Aldea
+          1.000  Barrio
+          2.000  Castro
+          3.000  Dehesa
+
+        Alternative "Ridge": 2.5 km, up 300 m, down 300 m
+          Replaces the 2 km from Aldea to Castro
+          Passes Alto
+          Can't be chosen with Chapel; Río
+
+        Alternative "Chapel": 300 m
+          A side trip from Barrio
+          Passes the chapel
+          Can't be chosen with Ridge
+
+        Alternative "Río": 2.1 km
+          Replaces the 2 km from Barrio to Dehesa
+          Can't be chosen with Ridge; Meadow
+
+        Alternative "Meadow": 1.2 km
+          Replaces the 1 km from Castro to Dehesa
+          Can't be chosen with Río
+        """,
+    )
+  })
+}
+
+test "list says where there are beds" with scenarios {
+  with_trail(long_way, () => {
+    expect_output(
+      "list t",
+      """
+        The long way
+
+        Main path: 32 km, up 330 m, down 200 m
+           0.000  Aldea
+           6.000  Borda (beds)
+          11.000  the cross
+          14.000  Castro (beds)
+          23.500  Dehesa (beds)
+          26.000  Ermida (beds)
+          32.000  Fonte
+
+        Alternative "By the river": 9 km, up 170 m, down 20 m
+          Replaces the 8 km from Borda to Castro
+          Passes Molino (beds)
+
+        Alternative "Hermitage": 4 km, up 80 m, down 80 m
+          A side trip from Castro
+          Passes San Roque
+        """,
+    )
+  })
 }

@@ -1,4 +1,6 @@
 import random
+import server/scenarios
+import ./main { expect_failure, expect_output, with_trail }
 import ./sketches { Sketch }
 
 const sample = """
@@ -345,4 +347,75 @@ test "a mistake is reported at the first line that shows it, whatever follows" (
   at = each(Slip.all).make(edit rng, sketch, edit lines)
   if rng.chance(0.5) { lines.insert(rng.between(at + 1, lines.size), "oops") }
   expect complaint(lines.join("\n")).starts_with("{at + 1}: ")
+}
+
+test "a comment at the end of a line isn't printed" with scenarios {
+  text = """
+    trail Over the hill # second draft
+    place Aldea #
+      walk 500 m, bearing 0, on the road # tarred, up 40 m?
+    junction # ask Ana
+      side 0\t# to the farm
+      walk 500 m, bearing 90 # by compass
+    junction marker #12 # repainted
+      walk 500 m, bearing 0
+    junction the reed beds
+      walk 500 m, bearing 270
+    place Castro
+    """
+  with_trail(text, () => {
+    expect_output(
+      "cards t",
+      """
+        Over the hill
+
+        Aldea to Castro
+        2 km
+
+             km
+          0.000  Leave Aldea heading north (0°) on the road.
+                 Walk 500 m.
+          0.500  At the junction, turn right.
+                 Walk 500 m.
+          1.000  At marker #12, turn left.
+                 Walk 500 m.
+          1.500  At the reed beds, turn left.
+                 Walk 500 m.
+          2.000  Arrive at Castro.
+        """,
+    )
+  })
+}
+
+test "beds that are written after a name are refused" with scenarios {
+  text = """
+    trail T
+    place Aldea
+      walk 5000 m, bearing 0
+    place Borda (beds)
+      walk 5000 m, bearing 0
+    place Castro
+    """
+  with_trail(text, () => {
+    expect_failure("{each("check", "list", "cards")} t", 1, `t:4: "beds" goes on a line of its own`)
+  })
+}
+
+test "a side way on the path's own bearing is refused" with scenarios {
+  text = """
+    trail T
+    place Aldea
+      walk 500 m, bearing 0, on the road
+    junction
+      side 5
+      walk 500 m, bearing 5
+    place Castro
+    """
+  with_trail(text, () => {
+    expect_failure(
+      "{each("check", "list", "cards")} t",
+      1,
+      `t:6: the junction's own path leaves on bearing 5, so the "side" needs one of its own`,
+    )
+  })
 }
