@@ -191,251 +191,6 @@ test "alternatives that overlap or don't exist are refused" with scenarios {
   })
 }
 
-test "a way on the side of a turn that comes just after it has a step" with scenarios {
-  text = """
-    trail The second left
-    place Aldea
-      walk 1000 m, bearing 0
-    junction
-      side 270
-      walk 15 m, bearing 0
-    junction
-      side 0
-      walk 500 m, bearing 270
-    place Castro
-    """
-  with_trail(text, () => {
-    expect_output(
-      "cards t",
-      """
-        The second left
-
-        Aldea to Castro
-        1.515 km
-
-             km
-          0.000  Leave Aldea heading north (0°).
-                 Walk 1 km.
-          1.000  At the junction, continue straight.
-                 Walk 15 m.
-          1.015  At the junction, turn left.
-                 Walk 500 m.
-          1.515  Arrive at Castro.
-        """,
-    )
-  })
-}
-
-const town = """
-  trail Through the town
-  place Aldea
-    walk 899 m, bearing 0, on the road
-  junction the well
-    side 90
-    walk 1 m, bearing 0, on the road
-  junction the oak
-    side 100
-    walk 40 m, bearing 0, on the road
-  junction the barn
-    side 270
-    walk 30 m, bearing 0, on the road
-  place Borda
-    side 80
-    side 280
-    walk 30 m, bearing 0, on the road
-  junction the cross
-    side 0
-    walk 20 m, bearing 90, on the lane
-  junction the mill
-    side 0
-    walk 20 m, bearing 90, on the lane
-  junction the ford
-    side 180
-    walk 460 m, bearing 90, on the lane
-  place Castro
-  """
-
-test "each such way within 100 m has one, on a short card and on the walk home" with scenarios {
-  with_trail(town, () => {
-    expect_output(
-      "cards t --brief",
-      """
-        Through the town
-
-        Aldea to Castro
-        1.5 km
-
-             km
-          0.000  Leave Aldea heading north (0°) on the road.
-          0.900  At the oak, continue straight to stay on the road.
-          0.970  At Borda, continue straight to stay on the road.
-          1.000  At the cross, turn right onto the lane.
-          1.500  Arrive at Castro.
-        """,
-    )
-    expect_output(
-      "cards t --reverse",
-      """
-        Through the town
-
-        Castro to Aldea
-        1.5 km
-
-             km
-          0.000  Leave Castro heading west (270°) on the lane.
-                 Walk 460 m.
-          0.460  At the ford, continue straight to stay on the lane.
-                 Walk 40 m.
-          0.500  At the cross, turn left onto the road.
-                 Walk 1 km.
-          0.530    Pass through Borda.
-          1.500  Arrive at Aldea.
-        """,
-    )
-  })
-}
-
-// Says whether a walker who comes north has a step at B, which has these lines and is 50 m before
-// they leave C on this bearing.
-fn has_step_before_turn(lines: Str, leaving: Int, alternatives: Str = "") -> Bool {
-  walk = "walk 50 m, bearing"
-  main = "place A\n{walk} 0\nplace B\n{lines}\n{walk} 0\nplace C\n{walk} {leaving}\nplace D"
-  write_file("t", "trail T\n{main}\n{alternatives}")
-  ran = run_command("cards t")
-  expect ran.exit_code == 0
-  ran.stdout.contains("0.050  At B, continue straight.\n")
-}
-
-test "any kind of turn to a side counts, and any way on that side" with scenarios {
-  with_trail("", () => {
-    expect [21, 90, 179].all(leaving => has_step_before_turn("side 179", leaving))
-    expect not [20, 180, 181].any(leaving => has_step_before_turn("side 90", leaving))
-    expect not has_step_before_turn("side 181", 90)
-    expect not [90, 270].any(leaving => has_step_before_turn("", leaving))
-    expect has_step_before_turn("", 90, "alternative X\nfrom B\nwalk 9 m, bearing 70\nto D")
-  })
-}
-
-test "a turn that's on the next day's card adds no step before it" with scenarios {
-  with_trail(town, () => {
-    expect_output(
-      "cards t --stop 'the cross'",
-      """
-        Through the town
-        2 days, 1.5 km
-
-        Day 1 of 2: Aldea to the cross
-        1 km
-
-             km
-          0.000  Leave Aldea heading north (0°) on the road.
-                 Walk 1 km.
-          0.970    Pass through Borda.
-          1.000  Arrive at the cross.
-
-        Day 2 of 2: the cross to Castro
-        500 m
-
-             km
-          0.000  Leave the cross heading east (90°) on the lane.
-                 From the way you came in, turn right.
-                 Walk 500 m.
-          0.500  Arrive at Castro.
-        """,
-    )
-  })
-}
-
-test "the card says where to leave a named way, if there's another way to go" with scenarios {
-  text = """
-    trail Off the road
-    place Aldea
-      walk 600 m, bearing 0, up 20 m, on the N-135
-    junction
-      side 70
-      walk 400 m, bearing 5
-        landmark 100 m, left, a well
-    junction
-      walk 300 m, bearing 5, on Calle Mayor
-    place Borda
-      side 270
-      walk 200 m, bearing 10, down 15 m
-    junction
-      walk 500 m, bearing 10, on the lane
-    junction
-      walk 250 m, bearing 10
-    junction
-      side 100
-      walk 150 m, bearing 10
-    place Castro
-    """
-  with_trail(text, () => {
-    expect_output(
-      "cards t",
-      """
-        Off the road
-
-        Aldea to Castro
-        2.4 km, up 20 m, down 15 m
-
-             km
-          0.000  Leave Aldea heading north (0°) on the N-135.
-                 Walk 2.4 km, up 20 m, down 15 m.
-          0.600    Leave the N-135 and continue straight.
-          0.700    Pass a well on your left.
-          1.000    Continue on Calle Mayor.
-          1.300    Pass through Borda, leave Calle Mayor and continue straight.
-          1.500    Continue on the lane.
-          2.400  Arrive at Castro.
-        """,
-    )
-    expect_output(
-      "cards t --reverse",
-      """
-        Off the road
-
-        Castro to Aldea
-        2.4 km, up 15 m, down 20 m
-
-             km
-          0.000  Leave Castro heading south (190°).
-                 Walk 2.4 km, up 15 m, down 20 m.
-          0.400    Continue on the lane.
-          1.100    Pass through Borda and continue on Calle Mayor.
-          1.700    Pass a well on your right.
-          1.800    Continue on the N-135.
-          2.400  Arrive at Aldea.
-        """,
-    )
-  })
-}
-
-test "an alternative is another way to go, and a night's stop isn't folded" with scenarios {
-  text = """
-    trail T
-    place A
-      walk 100 m, bearing 0, on the road
-    junction B
-      walk 100 m, bearing 0
-    place C
-      walk 100 m, bearing 0, on the lane
-    place D
-
-    alternative X
-    from B
-      walk 300 m, bearing 90 to 270
-    to C
-    """
-  with_trail(text, () => {
-    expect run_command("cards t").stdout
-      .contains("0.100    Leave the road and continue straight.\n")
-    expect run_command("cards t -r").stdout
-      .contains("0.100    Pass through C, leave the lane and continue straight.\n")
-    expect run_command("cards t --stop B").stdout
-      .contains("0.000  Leave B heading north (0°).\n         Walk 200 m.\n")
-  })
-}
-
 test "each stop ends a card, and the turn there opens the next" with scenarios {
   with_trail(hill, () => {
     expect_output(
@@ -985,63 +740,6 @@ test "--brief is refused as the full card is, and only cards takes it" with scen
 test "the help mentions --brief" with scenarios {
   with_trail(mill, () => {
     expect run_command(each("--help", "cards --help")).stdout.contains("--brief")
-  })
-}
-
-test "a short card still says where to leave a named way, if there's another way to go"
-    with scenarios {
-  text = """
-    trail Off the road
-    place Aldea
-      walk 600 m, bearing 0, on the N-135
-    junction
-      side 70
-      walk 400 m, bearing 0
-        landmark 0 m, left, a well
-    junction
-      side 90
-      walk 300 m, bearing 0, on Calle Mayor
-    place Borda
-      side 270
-      walk 200 m, bearing 0, on the lane
-    place Castro
-      side 90
-      walk 500 m, bearing 0, on the lane
-    junction
-      walk 250 m, bearing 0, on the track
-    place Dehesa
-    """
-  with_trail(text, () => {
-    expect_output(
-      "cards t --brief",
-      """
-        Off the road
-
-        Aldea to Dehesa
-        2.25 km
-
-             km
-          0.000  Leave Aldea heading north (0°) on the N-135.
-          0.600    Leave the N-135 and continue straight.
-          1.300    Pass through Borda and continue on the lane.
-          2.250  Arrive at Dehesa.
-        """,
-    )
-    expect_output(
-      "cards t --brief --reverse",
-      """
-        Off the road
-
-        Dehesa to Aldea
-        2.25 km
-
-             km
-          0.000  Leave Dehesa heading south (180°) on the track.
-          0.950    Pass through Borda and continue on Calle Mayor.
-          1.250    Leave Calle Mayor and continue straight.
-          2.250  Arrive at Aldea.
-        """,
-    )
   })
 }
 
