@@ -1,3 +1,7 @@
+import server/scenarios { write_file }
+import ./main { expect_failure, expect_output, with_trail }
+import ./samples { valley }
+
 fn leg(from: JunctionId, to: JunctionId) -> Leg {
   Leg { from, to, meters: 100, leaving: 0, arriving: 0 }
 }
@@ -30,4 +34,85 @@ test "alternatives that overlap are refused, and named" {
   (start, end) = each((0, 3), (1, 2), (2, 4), (0, 4), (1, 1))
   second = by_way_of(11, start, end)
   expect visits([first, by_way_of(12, 4, 4), second]) fails Overlap { first, second }
+}
+
+test "where two alternatives meet, the turn is from one to the other" with scenarios {
+  with_trail(valley, () => {
+    expect_output(
+      "cards t --via meadow --via ridge --via Ridge",
+      """
+        Along the valley
+        Via Ridge; Meadow
+
+        Aldea to Dehesa
+        3.7 km, up 300 m, down 300 m
+
+             km
+          0.000  Leave Aldea heading north (0°).
+                 This is the alternative "Ridge".
+                 Walk 2.5 km, up 300 m, down 300 m.
+          0.800    Pass through Alto.
+          2.500  At Castro, continue straight.
+                 This is the alternative "Meadow".
+                 Walk 1.2 km.
+          3.700  Arrive at Dehesa.
+        """,
+    )
+  })
+}
+
+test "a side trip on the walk home" with scenarios {
+  with_trail(valley, () => {
+    expect_output(
+      "cards t --via chapel -r",
+      """
+        Along the valley
+        Via Chapel
+
+        Dehesa to Aldea
+        3.3 km
+
+             km
+          0.000  Leave Dehesa heading west (270°).
+                 Walk 2 km.
+          1.000    Pass through Castro.
+          2.000  At Barrio, turn right onto the steps.
+                 This is the alternative "Chapel".
+                 Walk 150 m.
+          2.150  At the chapel, turn back along the steps.
+                 Walk 150 m.
+          2.300  At Barrio, turn right.
+                 This is the main path again.
+                 Walk 1 km.
+          3.300  Arrive at Aldea.
+        """,
+    )
+  })
+}
+
+test "alternatives that overlap or don't exist are refused" with scenarios {
+  with_trail(valley, () => {
+    expect_failure(
+      "cards t --via rio --via ridge",
+      1,
+      `"Ridge" and "Río" can't both be chosen: both replace the main path from Barrio to Castro`,
+    )
+    expect_failure(
+      "cards t --via ridge --via chapel -r",
+      1,
+      `"Ridge" and "Chapel" can't both be chosen: the first bypasses Barrio, where the second begins`,
+    )
+    expect_failure("cards t --via Coast", 1, `no alternative is named "Coast"`)
+
+    bypass = "\nalternative Bypass\nfrom Aldea\nwalk 9 m, bearing 9\nto Dehesa"
+    write_file(
+      "t",
+      valley + bypass + "\nalternative Cut\nfrom Barrio\nwalk 9 m, bearing 9\nto Castro",
+    )
+    expect_failure(
+      "cards t --via cut --via bypass",
+      1,
+      `"Bypass" and "Cut" can't both be chosen: both replace the main path from Barrio to Castro`,
+    )
+  })
 }

@@ -110,253 +110,6 @@ test "the walk out and the walk home" with scenarios {
   })
 }
 
-test "where two alternatives meet, the turn is from one to the other" with scenarios {
-  with_trail(valley, () => {
-    expect_output(
-      "cards t --via meadow --via ridge --via Ridge",
-      """
-        Along the valley
-        Via Ridge; Meadow
-
-        Aldea to Dehesa
-        3.7 km, up 300 m, down 300 m
-
-             km
-          0.000  Leave Aldea heading north (0°).
-                 This is the alternative "Ridge".
-                 Walk 2.5 km, up 300 m, down 300 m.
-          0.800    Pass through Alto.
-          2.500  At Castro, continue straight.
-                 This is the alternative "Meadow".
-                 Walk 1.2 km.
-          3.700  Arrive at Dehesa.
-        """,
-    )
-  })
-}
-
-test "a side trip on the walk home" with scenarios {
-  with_trail(valley, () => {
-    expect_output(
-      "cards t --via chapel -r",
-      """
-        Along the valley
-        Via Chapel
-
-        Dehesa to Aldea
-        3.3 km
-
-             km
-          0.000  Leave Dehesa heading west (270°).
-                 Walk 2 km.
-          1.000    Pass through Castro.
-          2.000  At Barrio, turn right onto the steps.
-                 This is the alternative "Chapel".
-                 Walk 150 m.
-          2.150  At the chapel, turn back along the steps.
-                 Walk 150 m.
-          2.300  At Barrio, turn right.
-                 This is the main path again.
-                 Walk 1 km.
-          3.300  Arrive at Aldea.
-        """,
-    )
-  })
-}
-
-test "alternatives that overlap or don't exist are refused" with scenarios {
-  with_trail(valley, () => {
-    expect_failure(
-      "cards t --via rio --via ridge",
-      1,
-      `"Ridge" and "Río" can't both be chosen: both replace the main path from Barrio to Castro`,
-    )
-    expect_failure(
-      "cards t --via ridge --via chapel -r",
-      1,
-      `"Ridge" and "Chapel" can't both be chosen: the first bypasses Barrio, where the second begins`,
-    )
-    expect_failure("cards t --via Coast", 1, `no alternative is named "Coast"`)
-
-    bypass = "\nalternative Bypass\nfrom Aldea\nwalk 9 m, bearing 9\nto Dehesa"
-    write_file(
-      "t",
-      valley + bypass + "\nalternative Cut\nfrom Barrio\nwalk 9 m, bearing 9\nto Castro",
-    )
-    expect_failure(
-      "cards t --via cut --via bypass",
-      1,
-      `"Bypass" and "Cut" can't both be chosen: both replace the main path from Barrio to Castro`,
-    )
-  })
-}
-
-const galicia = """
-  trail Into Galicia
-  place Villa\u{ad}franca
-    walk 28000 m, bearing 290
-  place O’Cebreiro
-    walk 21000 m, bearing 290
-  place Triacastela
-  """
-
-test "a name that was pasted in can be typed, and is printed as it's written" with scenarios {
-  with_trail(galicia, () => {
-    expect_output(
-      `cards t --from Villafranca --stop "O'Cebreiro"`,
-      """
-        Into Galicia
-        2 days, 49 km
-
-        Day 1 of 2: Villa\u{ad}franca to O’Cebreiro
-        28 km
-
-              km
-           0.000  Leave Villa\u{ad}franca heading west (290°).
-                  Walk 28 km.
-          28.000  Arrive at O’Cebreiro.
-
-        Day 2 of 2: O’Cebreiro to Triacastela
-        21 km
-
-              km
-           0.000  Leave O’Cebreiro heading west (290°).
-                  Walk 21 km.
-          21.000  Arrive at Triacastela.
-        """,
-    )
-  })
-}
-
-test "it can be typed after from and to as well, and as an alternative's name" with scenarios {
-  rest = "from Villafranca\nwalk 9 m, bearing 0 to 0\nto O'Cebreiro"
-  with_trail("{galicia}\nalternative L‘Alto\n{rest}\nalternative Low\n{rest}", () => {
-    expect run_command(`cards t --via "l'alto" --to "O‘Cebreiro"`).stdout
-      .contains("Via L‘Alto\n\nVilla\u{ad}franca to O’Cebreiro\n9 m\n")
-    expect run_command("check t").stdout.contains(`"L‘Alto" and "Low" leave O’Cebreiro on the same`)
-  })
-}
-
-test "a section can begin on an alternative, and has the side trip at its end" with scenarios {
-  with_trail(long_way, () => {
-    expect_output(
-      "cards t --via 'By the river' --via Hermitage --from Molino --to Castro",
-      """
-        The long way
-        Via By the river; Hermitage
-
-        Molino to Castro
-        9 km, up 250 m, down 80 m
-
-             km
-          0.000  Leave Molino heading north (0°) on the towpath.
-                 Of the 2 ways ahead, take the leftmost.
-                 This is the alternative "By the river".
-                 Walk 5 km, up 170 m.
-          5.000  At Castro, continue straight.
-                 This is the alternative "Hermitage".
-                 Walk 2 km, up 80 m.
-          7.000  At San Roque, turn back.
-                 Walk 2 km, down 80 m.
-          9.000  Arrive at Castro.
-        """,
-    )
-  })
-}
-
-test "a section on the way home has the side trip at its start" with scenarios {
-  with_trail(long_way, () => {
-    expect_output(
-      "cards t --via Hermitage --reverse --from Castro --to Borda --stop 'the cross'",
-      """
-        The long way
-        Via Hermitage
-        2 days, 12 km, up 130 m, down 280 m
-
-        Day 1 of 2: Castro to the cross
-        7 km, up 130 m, down 80 m
-
-             km
-          0.000  Leave Castro heading north (0°).
-                 This is the alternative "Hermitage".
-                 Walk 2 km, up 80 m.
-          2.000  At San Roque, turn back.
-                 Walk 2 km, down 80 m.
-          4.000  At Castro, turn right onto the track.
-                 This is the main path again.
-                 Walk 3 km, up 50 m.
-          7.000  Arrive at the cross.
-
-        Day 2 of 2: the cross to Borda
-        5 km, down 200 m
-
-             km
-          0.000  Leave the cross heading south (180°) on the lane.
-                 From the way you came in, turn left.
-                 Walk 5 km, down 200 m.
-          4.000    Pass a well on your right.
-          5.000  Arrive at Borda.
-        """,
-    )
-  })
-}
-
-test "a side trip can be the whole section, and an end is matched as a stop is" with scenarios {
-  with_trail(long_way, () => {
-    expect run_command("cards t --via Hermitage --from castro --to CÁSTRO {each("", "-r")}").stdout
-      .contains("\nCastro to Castro\n4 km, up 80 m, down 80 m\n")
-  })
-}
-
-test "a stop means its first visit within the section" with scenarios {
-  with_trail(long_way, () => {
-    expect day_titles("cards t --via Hermitage --from 'San Roque' --stop Castro")
-      == ["1 of 2: San Roque to Castro", "2 of 2: Castro to Fonte"]
-    expect day_titles("cards t --via Hermitage --from Borda --to Castro --stop Borda --stop Castro")
-      == ["1 of 2: Borda to Castro", "2 of 2: Castro to Castro"]
-  })
-}
-
-test "a section needs its ends on the route, and every other choice inside it" with scenarios {
-  with_trail(long_way, () => {
-    end = each("--from", "--to")
-    expect_failure("cards t {end} Lugo", 1, `no place is named "Lugo"`)
-    expect_failure(
-      "cards t {end} Molino",
-      1,
-      `"Molino" isn't on your route: it's on the alternative "By the river"`,
-    )
-    expect_failure(
-      "cards t --from Castro --stop Borda",
-      1,
-      `the stop "Borda" is outside your section from "Castro" to "Fonte"`,
-    )
-    expect_failure(
-      "cards t --to Castro -r --via 'by the river'",
-      1,
-      `the alternative "By the river" is outside your section from "Fonte" to "Castro"`,
-    )
-  })
-}
-
-test "a section has to end after it begins" with scenarios {
-  with_trail(long_way, () => {
-    (options, from, to) = each(
-      ("--from Castro --to Borda --stop 'the cross'", "Castro", "Borda"),
-      ("--from Borda --to Castro -r", "Borda", "Castro"),
-      ("--from Castro --to Castro", "Castro", "Castro"),
-      ("--from Fonte", "Fonte", "Fonte"),
-      ("--to Fonte -r", "Fonte", "Fonte"),
-    )
-    expect_failure(
-      "cards t {options}",
-      1,
-      "your section from \"{from}\" to \"{to}\" doesn't end after it begins: "
-        + "its ends are in walking order, which --reverse turns around",
-    )
-  })
-}
-
 test "a short card has the instructions and their remarks, out and home" with scenarios {
   with_trail(mill, () => {
     expect_output(

@@ -1,4 +1,6 @@
 import random { Rng }
+import server/scenarios { run_command }
+import ./main { expect_output, with_trail }
 import ./partings
 import ./reader
 import ./sketches
@@ -61,4 +63,50 @@ test "from and to find a junction as a walker would, but need its accents" (seed
   expect meant == id and trail.alternatives[0].end == id
   warnings = partings.warnings(statements.parse_lines(text))
   expect warnings.count(each => each.message.contains("leave {written(known[id])} on")) == 2
+}
+
+const galicia = """
+  trail Into Galicia
+  place Villa\u{ad}franca
+    walk 28000 m, bearing 290
+  place O’Cebreiro
+    walk 21000 m, bearing 290
+  place Triacastela
+  """
+
+test "a name that was pasted in can be typed, and is printed as it's written" with scenarios {
+  with_trail(galicia, () => {
+    expect_output(
+      `cards t --from Villafranca --stop "O'Cebreiro"`,
+      """
+        Into Galicia
+        2 days, 49 km
+
+        Day 1 of 2: Villa\u{ad}franca to O’Cebreiro
+        28 km
+
+              km
+           0.000  Leave Villa\u{ad}franca heading west (290°).
+                  Walk 28 km.
+          28.000  Arrive at O’Cebreiro.
+
+        Day 2 of 2: O’Cebreiro to Triacastela
+        21 km
+
+              km
+           0.000  Leave O’Cebreiro heading west (290°).
+                  Walk 21 km.
+          21.000  Arrive at Triacastela.
+        """,
+    )
+  })
+}
+
+test "it can be typed after from and to as well, and as an alternative's name" with scenarios {
+  rest = "from Villafranca\nwalk 9 m, bearing 0 to 0\nto O'Cebreiro"
+  with_trail("{galicia}\nalternative L‘Alto\n{rest}\nalternative Low\n{rest}", () => {
+    expect run_command(`cards t --via "l'alto" --to "O‘Cebreiro"`).stdout
+      .contains("Via L‘Alto\n\nVilla\u{ad}franca to O’Cebreiro\n9 m\n")
+    expect run_command("check t").stdout.contains(`"L‘Alto" and "Low" leave O’Cebreiro on the same`)
+  })
 }
