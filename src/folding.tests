@@ -1,5 +1,5 @@
-import server/scenarios { run_command, write_file }
-import ./main { expect_output, with_trail }
+import server/scenarios
+import ./main { expect_output, told_at, with_trail }
 
 test "a way on the side of a turn that comes just after it has a step" with scenarios {
   text = """
@@ -105,24 +105,14 @@ test "each such way within 100 m has one, on a short card and on the walk home" 
   })
 }
 
-// Says whether a walker who comes north has a step at B, which has these lines and is 50 m before
-// they leave C on this bearing.
-fn has_step_before_turn(lines: Str, leaving: Int, alternatives: Str = "") -> Bool {
-  walk = "walk 50 m, bearing"
-  main = "place A\n{walk} 0\nplace B\n{lines}\n{walk} 0\nplace C\n{walk} {leaving}\nplace D"
-  write_file("t", "trail T\n{main}\n{alternatives}")
-  ran = run_command("cards t")
-  expect ran.exit_code == 0
-  ran.stdout.contains("0.050  At B, continue straight.\n")
-}
-
 test "any kind of turn to a side counts, and any way on that side" with scenarios {
   with_trail("", () => {
-    expect [21, 90, 179].all(leaving => has_step_before_turn("side 179", leaving))
-    expect not [20, 180, 181].any(leaving => has_step_before_turn("side 90", leaving))
-    expect not has_step_before_turn("side 181", 90)
-    expect not [90, 270].any(leaving => has_step_before_turn("", leaving))
-    expect has_step_before_turn("", 90, "alternative X\nfrom B\nwalk 9 m, bearing 70\nto D")
+    step = "continue straight."
+    expect [21, 90, 179].all(turn => told_at(:place, [179], [0, turn]) == step)
+    expect [20, 180, 181].all(turn => told_at(:place, [90], [0, turn]) is none)
+    expect told_at(:place, [181], [0, 90]) is none
+    expect [90, 270].all(turn => told_at(:place, [], [0, turn]) is none)
+    expect told_at(:place, [], [0, 90], "alternative X\nfrom B\nwalk 9 m, bearing 70\nto D") == step
   })
 }
 

@@ -1,5 +1,5 @@
-import server/scenarios { run_command, write_file }
-import ./main { expect_output, with_trail }
+import server/scenarios { run_command }
+import ./main { expect_output, told_at, with_trail }
 import ./samples { hill }
 
 test "a crossroads isn't a fork" {
@@ -39,37 +39,19 @@ test "no two ways out of a junction get the same direction" (
   expect directions.all(one => directions.count(other => other == one) == 1)
 }
 
-// Returns what a walker who comes north into a junction is told there, on one line.
-fn told_at_junction(sides: [Int], leaving: Int) -> Text {
-  write_file(
-    "t",
-    """
-      trail T
-      place A
-      walk 100 m, bearing 0
-      junction
-      {sides.map(side => "side {side}").join("\n")}
-      walk 100 m, bearing {leaving}
-      place B
-      """,
-  )
-  (_, rest) = run_command("cards t").stdout.cut_text("At the junction, ")
-  (rest else "").cut_text("Walk").0.words().list().join(" ")
-}
-
 test "at a fork, the card says which way to take" with scenarios {
   with_trail("", () => {
-    expect told_at_junction([90, 270], 0) == ""
-    expect told_at_junction([30], 0) == "keep left."
-    expect told_at_junction([355], 5) == "keep right."
-    expect told_at_junction([330, 30], 0)
+    expect told_at(:junction, [90, 270], [0]) is none
+    expect told_at(:junction, [30], [0]) == "keep left."
+    expect told_at(:junction, [355], [5]) == "keep right."
+    expect told_at(:junction, [330, 30], [0])
       == "continue straight. Of the 3 ways ahead, take the middle one."
-    expect told_at_junction([310, 330, 30], 0)
+    expect told_at(:junction, [310, 330, 30], [0])
       == "continue straight. Of the 4 ways ahead, take number 3 from the left."
-    expect told_at_junction([0, 90], 270) == "turn left."
-    expect told_at_junction([320], 220)
+    expect told_at(:junction, [0, 90], [270]) == "turn left."
+    expect told_at(:junction, [320], [220])
       == "turn sharp left. Of the 2 ways on your left, take the leftmost."
-    expect told_at_junction([70], 100)
+    expect told_at(:junction, [70], [100])
       == "turn right. Of the 2 ways on your right, take the rightmost."
   })
 }
@@ -204,23 +186,12 @@ test "a fork where the walk begins is on the first card" with scenarios {
   })
 }
 
-// Returns what a walker who came north and slept at a junction is told after leaving it.
-fn told_in_the_morning(sides: [Int]) -> Text {
-  ways = sides.map(side => "side {side}\n").join("")
-  write_file(
-    "t",
-    "trail T\nplace A\nwalk 9 m, bearing 0\nplace B\n{ways}walk 9 m, bearing 0\nplace C",
-  )
-  (_, rest) = run_command("cards t --stop B").stdout.cut_text("Leave B heading north (0°).")
-  (rest else panic("there's no second day")).cut_text("Walk").0.words().list().join(" ")
-}
-
 test "a fork at a night's stop is on the morning's card, even straight on" with scenarios {
   with_trail("", () => {
-    expect told_in_the_morning([90, 270]) == ""
-    expect told_in_the_morning([30]) == "From the way you came in, keep left."
-    expect told_in_the_morning([330]) == "From the way you came in, keep right."
-    expect told_in_the_morning([330, 30])
+    expect told_at(:night, [90, 270], [0]) == ""
+    expect told_at(:night, [30], [0]) == "From the way you came in, keep left."
+    expect told_at(:night, [330], [0]) == "From the way you came in, keep right."
+    expect told_at(:night, [330, 30], [0])
       == "From the way you came in, continue straight. Of the 3 ways ahead, take the middle one."
   })
 }

@@ -1,6 +1,6 @@
 // Tests of the command as a whole, and the helpers by which the other test files run it.
 import random
-import server/scenarios { CommandResult, run_command, start_command }
+import server/scenarios { CommandResult, run_command, start_command, write_file }
 import ./model { Wish }
 import ./samples { hill }
 import ./sketches
@@ -23,6 +23,27 @@ pub fn day_titles(arguments: Str) -> List<Text> {
     .lines()
     .filter_map(line => line.strip_prefix("Day "))
     .map(title => "{title}")
+}
+
+// The kinds of junction that `told_at` tries, and the words that a step there opens with.
+pub table Spot | line: Str  | options: Str | opening: Str {
+  junction     | "junction" | ""           | "0.050  At the junction, "
+  place        | "place B"  | ""           | "0.050  At B, "
+  night        | "place B"  | "--stop B"   | "0.000  Leave B heading north (0°)."
+}
+
+// The walker comes 50 m north to a spot that has these side ways, and goes on by 50 m on each of
+// the `onward` bearings. Returns the rest of their step at the spot, on one line, or none if it's
+// folded.
+pub fn told_at(spot: Spot, sides: [Int], onward: [Int], alternatives: Str = "") -> Text? {
+  ways = sides.map(side => "side {side}\n").join("")
+  walks = onward.map(bearing => "walk 50 m, bearing {bearing}").join("\nplace C\n")
+  start = "trail T\nplace A\nwalk 50 m, bearing 0"
+  write_file("t", "{start}\n{spot.line}\n{ways}{walks}\nplace D\n{alternatives}")
+  ran = run_command("cards t {spot.options}")
+  expect ran.exit_code == 0
+  rest = try ran.stdout.cut_text(spot.opening).1
+  rest.cut_text("Walk").0.words().list().join(" ")
 }
 
 test "the walk out and the walk home" with scenarios {
