@@ -1,5 +1,6 @@
 import random
 import server/scenarios
+import ./edits { file_with, lines_of }
 import ./main { expect_failure, expect_output, with_trail }
 import ./sketches { Sketch }
 
@@ -169,11 +170,11 @@ test "a side way is refused on its junction's own path, and is a way out on any 
 ) {
   var rng = random.new(seed)
   sketch = sketches.generate(edit rng, main_legs: 3, detours: 2)
-  (lines, exits) = (sketch.file().lines().map(line => "{line}"), sketch.exits())
+  (lines, exits) = (lines_of(sketch.file()), sketch.exits())
   for at, spot in spots_by_line(sketch, lines) {
     id = spot else continue
     for bearing in exits[id].keys() + [rng.below(360)] {
-      text = (lines[..at + 1] + ["side {bearing}"] + lines[at + 1..]).join("\n")
+      text = file_with(lines, at, "{lines[at]}\nside {bearing}")
       if sketch.own_exits(id).has(bearing) {
         expect complaint(text).ends_with("bearing {bearing}, so the \"side\" needs one of its own")
       } else if lines[at].starts_with("to ") {
@@ -200,7 +201,7 @@ const line_ends: List<Text> = [
 test "however a line ends, the file is read as the same trail or refused at that line" (seed: u64) {
   var rng = random.new(seed)
   file = sketches.generate(edit rng, main_legs: 3, detours: 1).file()
-  var lines = file.lines().map(line => "{line}")
+  var lines = lines_of(file)
   at = rng.below(lines.size - 1)
   if rng.chance(0.3) { lines.insert(at, "# A comment") }
   if rng.chance(0.3) { lines[at].add(some_comment(edit rng)) }
@@ -237,13 +238,11 @@ test "with a comment on any of its lines, a file is the same trail" (seed: u64) 
 
 test "a comment neither causes a mistake nor hides one" (seed: u64) {
   var rng = random.new(seed)
-  lines = (sample + "\nalternative X\nfrom A\nwalk 9 m, bearing 80\nto B").lines()
+  lines = lines_of(sample + "\nalternative X\nfrom A\nwalk 9 m, bearing 80\nto B")
   for at, line in lines {
-    var changed = lines.map(each => "{each}")
-    changed[at] = line[..rng.between(0, line.size)]
-    expected = complaint(changed.join("\n"))
-    changed[at].add(some_comment(edit rng))
-    expect complaint(changed.join("\n")) == expected
+    cut_short = line[..rng.between(0, line.size)]
+    expected = complaint(file_with(lines, at, cut_short))
+    expect complaint(file_with(lines, at, cut_short + some_comment(edit rng))) == expected
   }
 }
 
@@ -267,15 +266,15 @@ test "a figure that's written after a name is never taken for part of it" (seed:
     ("place", "side", ""),
     ("junction", "side", ""),
   )
-  var lines = sample.replace("junction", "junction the cross").lines().map(line => "{line.trim()}")
-  at = lines.find_where(line => line.starts_with(start)) else panic("the sample has every kind")
-  lines[at] = run_on(edit rng, lines[at], keyword, "{rng.below(360)}{rest}")
-  _ = read(lines.join("\n")) catch e {
+  lines = lines_of(sample.replace("junction", "junction the cross"))
+  at = lines.find_where(line => line.trim().starts_with(start)) else panic("the sample has each")
+  changed = run_on(edit rng, lines[at], keyword, "{rng.below(360)}{rest}")
+  _ = read(file_with(lines, at, changed)) catch e {
     expect e.line_number == at + 1 and e.message.contains(keyword)
     return
   }
 
-  panic("the figure in \"{lines[at]}\" was lost")
+  panic("the figure in \"{changed}\" was lost")
 }
 
 // Writes that there are beds as `list` does, or after a comma, in any case and spacing.
@@ -295,12 +294,10 @@ fn beds_after_name(edit rng: random.Rng) -> Text {
 
 test "no place or junction can seem to have beds by its name alone" (seed: u64) {
   var rng = random.new(seed)
-  lines = sketches.generate(edit rng, main_legs: 3, detours: 2).file().lines().map(line => "{line}")
+  lines = lines_of(sketches.generate(edit rng, main_legs: 3, detours: 2).file())
   for at, line in lines {
     if not line.starts_with("place ") and not line.starts_with("junction ") { continue }
-    var changed = copy lines
-    changed[at].add(beds_after_name(edit rng))
-    expect read(changed.join("\n")) fails FileError {
+    expect read(file_with(lines, at, line + beds_after_name(edit rng))) fails FileError {
       line_number: at + 1,
       message: `"beds" goes on a line of its own`,
     }
@@ -343,7 +340,7 @@ fn Slip.make(self, edit rng: random.Rng, sketch: Sketch, edit lines: List<Text>)
 test "a mistake is reported at the first line that shows it, whatever follows" (seed: u64) {
   var rng = random.new(seed)
   sketch = sketches.generate(edit rng, main_legs: 4, detours: 1)
-  var lines = sketch.file().lines().map(line => "{line}")
+  var lines = lines_of(sketch.file())
   at = each(Slip.all).make(edit rng, sketch, edit lines)
   if rng.chance(0.5) { lines.insert(rng.between(at + 1, lines.size), "oops") }
   expect complaint(lines.join("\n")).starts_with("{at + 1}: ")

@@ -1,6 +1,7 @@
 import random
 import server/scenarios { run_command, write_file }
 import ./cards
+import ./edits { file_with, lines_of }
 import ./itinerary { Choices }
 import ./main { expect_failure, expect_output, with_trail }
 import ./model
@@ -41,11 +42,9 @@ test "the title is printed on the walk home, so it's searched too" {
 
 test "no one-way word gets from a file to the cards for the walk home unwarned" (seed: u64) {
   var rng = random.new(seed)
-  lines = sketches.generate(edit rng, main_legs: 3, detours: 1).file().lines().map(line => "{line}")
-  for at in 0..lines.size {
-    var changed = copy lines
-    changed[at].add(" uphill")
-    text = changed.join("\n")
+  lines = lines_of(sketches.generate(edit rng, main_legs: 3, detours: 1).file())
+  for at, line in lines {
+    text = file_with(lines, at, "{line} uphill")
     trail = reader.read(text) catch _ { continue }  // The line doesn't end in a name of its own.
     via = if rng.chance(0.5) { trail.alternatives.map(each => each.name) } else { [] }
     home = cards.write(trail, itinerary.plan(trail, Choices { via, is_reversed: true }))
