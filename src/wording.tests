@@ -12,10 +12,11 @@ import ./sketches
 fn warnings_in(text: Str) -> List<Warning> { warnings(statements.parse_lines(text)) }
 
 test "every name that's printed is searched for each one-way word" {
-  word = each(
-    "left right up down uphill downhill climb ascent descent Izquierda DERECHA subida bajada".words()
-      .list()
-  )
+  words = """
+    left right leftmost rightmost up down uphill downhill climb ascent descent
+    Izquierda izquierdo DERECHA Derecho subida bajada
+    """
+  word = each(words.words().list())
   start = each(
     "trail",
     "place",
@@ -84,7 +85,7 @@ test "check warns of names that only hold in one direction" with scenarios {
   })
 }
 
-test "check knows leftmost, rightmost, izquierdo and derecho" with scenarios {
+test "check counts a warning for each such name, wherever the word stands in it" with scenarios {
   text = """
     trail Words
     place Aldea
