@@ -1,6 +1,6 @@
 import server/scenarios { write_file }
 import ./main { expect_failure, expect_output, with_trail }
-import ./samples { valley }
+import ./samples { sea, valley }
 
 fn leg(from: JunctionId, to: JunctionId) -> Leg {
   Leg { from, to, meters: 100, leaving: 0, arriving: 0 }
@@ -113,6 +113,58 @@ test "alternatives that overlap or don't exist are refused" with scenarios {
       "cards t --via cut --via bypass",
       1,
       `"Bypass" and "Cut" can't both be chosen: both replace the main path from Barrio to Castro`,
+    )
+  })
+}
+
+test "an overlap is named in the trail's order, even on the walk home" with scenarios {
+  with_trail(sea, () => {
+    expect_failure(
+      "cards t --via Marsh --via Ridge --reverse",
+      1,
+      `"Ridge" and "Marsh" can't both be chosen: both replace the main path from Borda to Castro`,
+    )
+  })
+}
+
+test "an alternative that's described from its far end is walked from the near one" with scenarios {
+  text = """
+    trail Sides
+    place Aldea
+      walk 1000 m, bearing 0, on the road
+    place Borda
+      walk 800 m, bearing 90, on the road
+    place Castro
+
+    alternative Low road
+    from Borda
+      side 140
+      walk 1300 m, bearing 230 to 120, up 10 m, down 45 m, on the lane
+        landmark 300 m, left, a mill
+    to Aldea
+    """
+  with_trail(text, () => {
+    expect_output(
+      "cards t --via 'low road'",
+      """
+        Sides
+        Via Low road
+
+        Aldea to Castro
+        2.1 km, up 45 m, down 10 m
+
+             km
+          0.000  Leave Aldea heading northwest (300°) on the lane.
+                 Of the 2 ways ahead, take the leftmost.
+                 This is the alternative "Low road".
+                 Walk 1.3 km, up 45 m, down 10 m.
+          1.000    Pass a mill on your right.
+          1.300  At Borda, bear right onto the road.
+                 Of the 3 ways on your right, take the leftmost.
+                 This is the main path again.
+                 Walk 800 m.
+          2.100  Arrive at Castro.
+        """,
     )
   })
 }

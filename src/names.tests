@@ -110,3 +110,44 @@ test "it can be typed after from and to as well, and as an alternative's name" w
     expect run_command("check t").stdout.contains(`"L‘Alto" and "Low" leave O’Cebreiro on the same`)
   })
 }
+
+test "among names that are alike, the one that's typed most nearly is found" with scenarios {
+  text = """
+    trail Names alike
+    place Larrasoaña
+      walk 100 m, bearing 0
+    place L'Alto
+      walk 200 m, bearing 0
+    place L’Alto
+      walk 400 m, bearing 0
+    place A Pena
+      walk 800 m, bearing 0
+    place A Peña
+    """
+  with_trail(text, () => {
+    expect_output(
+      "cards t --from LARRASOANA --stop l’alto --to 'a pena'",
+      """
+        Names alike
+        2 days, 700 m
+
+        Day 1 of 2: Larrasoaña to L’Alto
+        300 m
+
+             km
+          0.000  Leave Larrasoaña heading north (0°).
+                 Walk 300 m.
+          0.100    Pass through L'Alto.
+          0.300  Arrive at L’Alto.
+
+        Day 2 of 2: L’Alto to A Pena
+        400 m
+
+             km
+          0.000  Leave L’Alto heading north (0°).
+                 Walk 400 m.
+          0.400  Arrive at A Pena.
+        """,
+    )
+  })
+}

@@ -274,3 +274,59 @@ test "a limit that the whole walk is within adds no night, however large it is" 
     expect run_command("cards t --max-day {each("32", "9".repeat(30))}") == run_command("cards t")
   })
 }
+
+test "a village on a shared stretch has beds on each alternative that names it" with scenarios {
+  text = """
+    trail Two ways past the mill
+    place Aldea
+      walk 9000 m, bearing 0
+    place Castro
+
+    alternative One
+    from Aldea
+      walk 5000 m, bearing 70 to 20, on the towpath
+    place Molino
+      beds
+      side 45
+      walk 6000 m, bearing 0 to 290
+    to Castro
+
+    alternative Two
+    from Aldea
+      walk 5000 m, bearing 70 to 20, on the towpath
+    place Molino, by the weir
+      beds
+      side 0
+      walk 7000 m, bearing 45 to 270, up 90 m, down 90 m, on the weir path
+    to Castro
+    """
+  with_trail(text, () => {
+    expect_output(
+      "cards t --via Two --max-day 8",
+      """
+        Two ways past the mill
+        Via Two
+        2 days, 12 km, up 90 m, down 90 m
+
+        Day 1 of 2: Aldea to Molino, by the weir
+        5 km
+
+             km
+          0.000  Leave Aldea heading east (70°) on the towpath.
+                 This is the alternative "Two".
+                 Walk 5 km.
+          5.000  Arrive at Molino, by the weir.
+
+        Day 2 of 2: Molino, by the weir to Castro
+        7 km, up 90 m, down 90 m
+
+             km
+          0.000  Leave Molino, by the weir heading northeast (45°) on the weir path.
+                 From the way you came in, bear right.
+                 Of the 2 ways ahead or on your right, take the rightmost.
+                 Walk 7 km, up 90 m, down 90 m.
+          7.000  Arrive at Castro.
+        """,
+    )
+  })
+}

@@ -3,7 +3,7 @@ import server/scenarios
 import ./main { expect_output, with_trail }
 import ./model
 import ./reader
-import ./samples { long_way, valley }
+import ./samples { long_way, sea, valley }
 import ./sketches
 
 test "list names just the alternatives that can't be walked together" (seed: u64) {
@@ -94,6 +94,37 @@ test "list says where there are beds" with scenarios {
         Alternative "Hermitage": 4 km, up 80 m, down 80 m
           A side trip from Castro
           Passes San Roque
+        """,
+    )
+  })
+}
+
+test "list has the alternatives in the trail's order and direction" with scenarios {
+  with_trail(sea, () => {
+    expect_output(
+      "list t",
+      """
+        Three ways to the sea
+
+        Main path: 6 km, up 40 m, down 60 m
+          0.000  Aldea
+          2.000  Borda (beds)
+          3.500  Castro
+          6.000  Dorna
+
+        Alternative "Ridge": 4.2 km, up 300 m, down 260 m
+          Replaces the 3.5 km from Aldea to Castro
+          Passes Alto (beds)
+          Can't be chosen with Marsh
+
+        Alternative "Marsh": 4.3 km, up 10 m, down 70 m
+          Replaces the 4 km from Borda to Dorna
+          Can't be chosen with Ridge; Spring
+
+        Alternative "Spring": 500 m, up 15 m, down 15 m
+          A side trip from Castro
+          Passes the spring
+          Can't be chosen with Marsh
         """,
     )
   })

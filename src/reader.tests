@@ -416,3 +416,24 @@ test "a side way on the path's own bearing is refused" with scenarios {
     )
   })
 }
+
+test "a side way under to is a mistake, on the main path's bearing or any other" with scenarios {
+  text = """
+    trail Sides
+    place Aldea
+      walk 1000 m, bearing 0
+    place Borda
+      walk 800 m, bearing 90
+    place Castro
+
+    alternative Low road
+    from Aldea
+      walk 1300 m, bearing 300 to 50
+    to Borda
+    """
+  (bearing, message) = each(
+    (180, `the junction's own path leaves on bearing 180, so the "side" needs one of its own`),
+    (10, `only another alternative can follow "to"`),
+  )
+  with_trail("{text}\n  side {bearing}", () => { expect_failure("check t", 1, "t:12: {message}") })
+}

@@ -94,3 +94,36 @@ pub const long_way = """
     walk 2000 m, bearing 180, down 80 m
   to Castro
   """
+
+// Its alternatives aren't in the trail's order, and one is described from its far end.
+pub const sea = """
+  trail Three ways to the sea
+  place Aldea
+    walk 2000 m, bearing 90, up 40 m
+  place Borda
+    beds
+    walk 1500 m, bearing 90
+  place Castro
+    walk 2500 m, bearing 90, down 60 m
+  place Dorna
+
+  alternative Marsh
+  from Dorna
+    walk 4300 m, bearing 200 to 350, up 70 m, down 10 m
+  to Borda
+
+  alternative Ridge
+  from Aldea
+    walk 1800 m, bearing 0 to 80, up 300 m
+  place Alto
+    beds
+    walk 2400 m, bearing 100 to 170, down 260 m
+  to Castro
+
+  alternative Spring
+  from Castro
+    walk 250 m, bearing 30, up 15 m
+  junction the spring
+    walk 250 m, bearing 210, down 15 m
+  to Castro
+  """

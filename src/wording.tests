@@ -224,3 +224,40 @@ test "check warns at each end that an earlier alternative has too, in line order
     expect_output("check t", "{expected.join("")}The trail can be walked both ways, with {count}.")
   })
 }
+
+test "check gives both kinds of warning in line order, and spells a junction as its own line does"
+    with scenarios {
+  text = """
+    # Surveyed in May
+    trail Into Galicia
+    place Aldea
+      walk 1000 m, bearing 0 # uphill all the way
+    place O’Cebreiro
+
+    alternative One
+    from aldea
+      walk 1400 m, bearing 90 to 300, on the left bank
+    to O'Cebreiro
+
+    alternative Two
+    from o‘cebreiro # from the far end
+      # by compass
+      side 200
+      walk 900 m, bearing 120 to 200
+    junction la Subida
+      walk 700 m, bearing 250 to 270
+    to ALDEA
+    """
+  with_trail(text.replace("\n", "\r\n"), () => {
+    expect_output(
+      "check t",
+      """
+        line 9: warning: "left" in "the left bank" won't change on the walk home
+        line 13: warning: "One" and "Two" leave O’Cebreiro on the same bearing; mark where they part
+        line 17: warning: "Subida" in "la Subida" won't change on the walk home
+        line 19: warning: "One" and "Two" leave Aldea on the same bearing; mark where they part
+        The trail can be walked both ways, with 4 warnings.
+        """,
+    )
+  })
+}
