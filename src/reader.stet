@@ -8,12 +8,24 @@ import ./trail { Junction, Trail, knows_the_ways }
 
 pub data FileError { line_number: Int, message: Text }
 
-// Where the path that's being read has got to.
+// Where the reader has got to, which decides what may come next. A case's `alternative` is the name
+// of the one that's being read, and is none on the main path.
 type Position =
-  | unstarted
-  | at_junction(JunctionId)
-  | walking(from: JunctionId, walk: Walk, landmarks: List<Landmark>)
-  | rejoined(JunctionId)
+  | after_title
+  | after_alternative(alternative: Text)
+  | at_from(alternative: Text, id: JunctionId)
+  | at_junction(alternative: Text?, id: JunctionId)
+  | walking(alternative: Text?, from: JunctionId, walk: Walk, landmarks: List<Landmark>)
+  | at_to(id: JunctionId)
+
+// Returns the name of the alternative that has begun and not yet ended, if any.
+fn Position.open_alternative(self) -> Text? {
+  match self {
+    :after_alternative(name) | :at_from(name, ..) => name
+    :at_junction(alternative, ..) | :walking(alternative, ..) => alternative
+    :after_title | :at_to(_) => none
+  }
+}
 
 type Reader {
   title: Text,
@@ -21,9 +33,8 @@ type Reader {
   ids_by_name: names.Index = names.Index([]),
   main: List<Leg> = [],  // This is empty until the whole main path has been read.
   alternatives: Map<Text, Alternative> = Map(),  // By the keys of their names.
-  alternative: Text = "",  // The name of the one that's being read, if any.
   legs: List<Leg> = [],  // Those of the path that's being read.
-  position: Position = :unstarted,
+  position: Position = :after_title,
   all_meters: Int = 0,  // If this fits in an Int, so does every total of every route.
 }
   claim knows_the_ways(@junctions, @main) and knows_the_ways(@junctions, @legs)
@@ -63,7 +74,7 @@ fn Reader.new(first: Statement) -> Reader {
 }
 
 fn Reader.add(edit self, statement: Statement) {
-  if @position is :rejoined(id) and statement is not :alternative(_) {
+  if @position is :at_to(id) and statement is not :alternative(_) {
     if statement is :side(bearing) and @is_main_bearing(id, bearing) { fail hidden_side(bearing) }
     fail mistake("only another alternative can follow \"to\"")
   }
@@ -83,7 +94,7 @@ fn Reader.add(edit self, statement: Statement) {
 }
 
 fn Reader.add_junction(edit self, junction: Junction) {
-  if @position is :unstarted and not @alternative.is_empty() {
+  if @position is :after_alternative(_) {
     fail mistake("an alternative has to begin with \"from\"")
   }
 
@@ -95,11 +106,9 @@ fn Reader.add_junction(edit self, junction: Junction) {
 
   @ids_by_name.add(junction.name, id)
   @junctions.push(junction)
-  if @position is :unstarted { @position = :at_junction(id) } else { @end_walk(id) }
+  if @position is not :after_title { @end_walk(id) }
+  @position = :at_junction(@position.open_alternative(), id)
 }
-
-// The "from" line is at a junction too, but it doesn't describe one.
-fn Reader.has_just_left_main_path(self) -> Bool { not @alternative.is_empty() and @legs.is_empty() }
 
 fn Reader.is_way_back(self, bearing: Bearing) -> Bool {
   @legs.last() is some(leg) and compass.opposite(leg.arriving) == bearing
@@ -119,8 +128,9 @@ fn hidden_side(bearing: Bearing) -> Mistake {
 }
 
 fn Reader.add_side(edit self, bearing: Bearing) {
-  :at_junction(id) = @position else fail mistake("a side way has to follow its junction")
-  if @is_way_back(bearing) or (@has_just_left_main_path() and @is_main_bearing(id, bearing)) {
+  :at_junction(_, id) | :at_from(_, id) =
+    @position else fail mistake("a side way has to follow its junction")
+  if @is_way_back(bearing) or (@position is :at_from(..) and @is_main_bearing(id, bearing)) {
     fail hidden_side(bearing)
   }
 
@@ -129,15 +139,16 @@ fn Reader.add_side(edit self, bearing: Bearing) {
 
 fn Reader.add_beds(edit self) {
   misplaced = mistake("\"beds\" has to follow a place or a named junction")
-  :at_junction(id) = @position else fail misplaced
-  if @junctions[id].name.is_empty() or @has_just_left_main_path() { fail misplaced }
+  :at_junction(_, id) = @position else fail misplaced
+  if @junctions[id].name.is_empty() { fail misplaced }
   @junctions[id].has_beds = true
 }
 
 fn Reader.start_walk(edit self, walk: Walk) {
-  :at_junction(from) = @position else fail mistake("a walk has to follow a place or a junction")
-  if @has_just_left_main_path() {
-    @check_parting(from, walk.leaving)
+  :at_junction(_, from) | :at_from(_, from) =
+    @position else fail mistake("a walk has to follow a place or a junction")
+  if @position is :at_from(alternative, _) {
+    @check_parting(alternative, from, walk.leaving)
   } else if @junctions[from].ways.has(walk.leaving) and not @is_way_back(walk.leaving) {
     // The junction has only just been described, so its other ways are all from "side" lines.
     fail hidden_side(walk.leaving)
@@ -147,11 +158,11 @@ fn Reader.start_walk(edit self, walk: Walk) {
     @all_meters = @all_meters.checked_add(meters) else fail mistake("that's too far to add up")
   }
 
-  @position = :walking(from, walk, [])
+  @position = :walking(@position.open_alternative(), from, walk, [])
 }
 
 fn Reader.add_landmark(edit self, landmark: Landmark) {
-  if edit @position is :walking(_, walk, landmarks) {
+  if edit @position is :walking(_, _, walk, landmarks) {
     if landmark.at > walk.meters {
       fail mistake("the landmark is at {landmark.at} m, but its walk is only {walk.meters} m long")
     }
@@ -163,8 +174,8 @@ fn Reader.add_landmark(edit self, landmark: Landmark) {
 }
 
 fn Reader.end_walk(edit self, to: JunctionId) {
-  :walking(from, walk, landmarks) = replace(edit @position, :at_junction(to))
-    else fail mistake("there has to be a walk between two junctions")
+  :walking(alternative, from, walk, landmarks) =
+    @position else fail mistake("there has to be a walk between two junctions")
 
   @junctions[from].ways.add(walk.leaving)
   @junctions[to].ways.add(compass.opposite(walk.arriving))
@@ -179,7 +190,7 @@ fn Reader.end_walk(edit self, to: JunctionId) {
     leaving: walk.leaving,
     arriving: walk.arriving,
     way: walk.way,
-    alternative: @alternative,
+    alternative: alternative else "",
     landmarks: landmarks.sorted_by(landmark => landmark.at),
   })
 }
@@ -190,34 +201,32 @@ fn Reader.start_alternative(edit self, name: Str) {
     fail mistake("there's already an alternative named \"{name}\"")
   }
 
-  @alternative = name
-  @position = :unstarted
+  @position = :after_alternative(name)
 }
 
 fn Reader.leave_main_path(edit self, name: Str) {
-  if @alternative.is_empty() or @position is not :unstarted {
-    fail mistake("\"from\" has to follow \"alternative\"")
-  }
-
-  @position = :at_junction(@main_junction(name))
+  :after_alternative(alternative) =
+    @position else fail mistake("\"from\" has to follow \"alternative\"")
+  @position = :at_from(alternative, @main_junction(name))
 }
 
 fn Reader.rejoin_main_path(edit self, name: Str) {
-  if @alternative.is_empty() { fail mistake("only an alternative ends with \"to\"") }
+  alternative =
+    @position.open_alternative() else fail mistake("only an alternative ends with \"to\"")
   to = @main_junction(name)
   @end_walk(to)
-  @position = :rejoined(to)
+  @position = :at_to(to)
 
   described = replace(edit @legs, [])
   from = described[0].from
-  @check_parting(to, compass.opposite(described[described.size - 1].arriving))
+  @check_parting(alternative, to, compass.opposite(described[described.size - 1].arriving))
 
   // It may have been surveyed from either end.
   legs = if from <= to { described } else { route.reversed(described) }
 
   // allow(slow-guard): each alternative's legs are only checked once, here.
-  @alternatives[names.key(@alternative)] = Alternative {
-    name: @alternative,
+  @alternatives[names.key(alternative)] = Alternative {
+    name: alternative,
     start: min(from, to),
     end: max(from, to),
     legs,
@@ -230,17 +239,18 @@ fn Reader.main_junction(self, name: Str) -> JunctionId {
 }
 
 // If two paths left a junction on one bearing, no direction could tell them apart.
-fn Reader.check_parting(self, id: JunctionId, bearing: Bearing) {
+fn Reader.check_parting(self, alternative: Str, id: JunctionId, bearing: Bearing) {
   if @is_main_bearing(id, bearing) {
-    fail mistake("\"{@alternative}\" has the main path's own bearing at \"{@junctions[id].name}\"")
+    fail mistake("\"{alternative}\" has the main path's own bearing at \"{@junctions[id].name}\"")
   }
 }
 
 fn Reader.end_path(edit self) {
-  if not @alternative.is_empty() {
-    if @position is not :rejoined(_) { fail mistake("\"{@alternative}\" has to end with \"to\"") }
-    return
+  if @position.open_alternative() is some(name) {
+    fail mistake("\"{name}\" has to end with \"to\"")
   }
+
+  if @position is :at_to(_) { return }
 
   if @position is :walking(..) { fail mistake("the last walk has to end at a place") }
   if @legs.is_empty() { fail mistake("the main path needs at least one walk") }
