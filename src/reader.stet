@@ -14,7 +14,7 @@ type Position =
   | after_title
   | after_alternative(alternative: Text)
   | at_from(alternative: Text, id: JunctionId)
-  | at_junction(alternative: Text?, id: JunctionId)
+  | at_junction(alternative: Text?, id: JunctionId, sides: List<Bearing>)
   | walking(alternative: Text?, from: JunctionId, walk: Walk, landmarks: List<Landmark>)
   | at_to(id: JunctionId)
 
@@ -74,8 +74,13 @@ fn Reader.new(first: Statement) -> Reader {
 }
 
 fn Reader.add(edit self, statement: Statement) {
-  if @position is :at_to(id) and statement is not :alternative(_) {
-    if statement is :side(bearing) and @is_main_bearing(id, bearing) { fail hidden_side(bearing) }
+  if @hidden_side(statement) is some(bearing) {
+    fail mistake(
+      "the junction's own path leaves on bearing {bearing}, so the \"side\" needs one of its own"
+    )
+  }
+
+  if @position is :at_to(_) and statement is not :alternative(_) {
     fail mistake("only another alternative can follow \"to\"")
   }
 
@@ -93,6 +98,34 @@ fn Reader.add(edit self, statement: Statement) {
   }
 }
 
+// Ways on one bearing count as one, so no card would know of a side way on its junction's own path.
+// Returns the bearing of such a way, if this statement is the first to show it.
+fn Reader.hidden_side(self, statement: Statement) -> Bearing? {
+  match @position {
+    // The way onward isn't known until the walk that follows the junction.
+    :at_junction(_, _, sides) => match statement {
+      :side(bearing) if @is_way_back(bearing) => bearing
+      :walk(walk) if sides.has(walk.leaving) => walk.leaving
+      else => none
+    }
+    :at_from(_, id) | :at_to(id) => match statement {
+      :side(bearing) if @is_main_bearing(id, bearing) => bearing
+      else => none
+    }
+    :after_title | :after_alternative(_) | :walking(..) => none
+  }
+}
+
+fn Reader.is_way_back(self, bearing: Bearing) -> Bool {
+  @legs.last() is some(leg) and compass.opposite(leg.arriving) == bearing
+}
+
+fn Reader.is_main_bearing(self, id: JunctionId, bearing: Bearing) -> Bool {
+  follows_onward = id < @main.size and @main[id].leaving == bearing
+  follows_back = id > 0 and compass.opposite(@main[id - 1].arriving) == bearing
+  follows_onward or follows_back
+}
+
 fn Reader.add_junction(edit self, junction: Junction) {
   if @position is :after_alternative(_) {
     fail mistake("an alternative has to begin with \"from\"")
@@ -107,53 +140,27 @@ fn Reader.add_junction(edit self, junction: Junction) {
   @ids_by_name.add(junction.name, id)
   @junctions.push(junction)
   if @position is not :after_title { @end_walk(id) }
-  @position = :at_junction(@position.open_alternative(), id)
-}
-
-fn Reader.is_way_back(self, bearing: Bearing) -> Bool {
-  @legs.last() is some(leg) and compass.opposite(leg.arriving) == bearing
-}
-
-fn Reader.is_main_bearing(self, id: JunctionId, bearing: Bearing) -> Bool {
-  follows_onward = id < @main.size and @main[id].leaving == bearing
-  follows_back = id > 0 and compass.opposite(@main[id - 1].arriving) == bearing
-  follows_onward or follows_back
-}
-
-// Ways on one bearing count as one, so no card would know of this one.
-fn hidden_side(bearing: Bearing) -> Mistake {
-  mistake(
-    "the junction's own path leaves on bearing {bearing}, so the \"side\" needs one of its own"
-  )
+  @position = :at_junction(@position.open_alternative(), id, [])
 }
 
 fn Reader.add_side(edit self, bearing: Bearing) {
-  :at_junction(_, id) | :at_from(_, id) =
+  :at_junction(_, id, _) | :at_from(_, id) =
     @position else fail mistake("a side way has to follow its junction")
-  if @is_way_back(bearing) or (@position is :at_from(..) and @is_main_bearing(id, bearing)) {
-    fail hidden_side(bearing)
-  }
-
   @junctions[id].ways.add(bearing)
+  if edit @position is :at_junction(_, _, sides) { sides.push(bearing) }
 }
 
 fn Reader.add_beds(edit self) {
   misplaced = mistake("\"beds\" has to follow a place or a named junction")
-  :at_junction(_, id) = @position else fail misplaced
+  :at_junction(_, id, _) = @position else fail misplaced
   if @junctions[id].name.is_empty() { fail misplaced }
   @junctions[id].has_beds = true
 }
 
 fn Reader.start_walk(edit self, walk: Walk) {
-  :at_junction(_, from) | :at_from(_, from) =
+  :at_junction(_, from, _) | :at_from(_, from) =
     @position else fail mistake("a walk has to follow a place or a junction")
-  if @position is :at_from(alternative, _) {
-    @check_parting(alternative, from, walk.leaving)
-  } else if @junctions[from].ways.has(walk.leaving) and not @is_way_back(walk.leaving) {
-    // The junction has only just been described, so its other ways are all from "side" lines.
-    fail hidden_side(walk.leaving)
-  }
-
+  if @position is :at_from(alternative, _) { @check_parting(alternative, from, walk.leaving) }
   for meters in [walk.meters, walk.climb, walk.descent] {
     @all_meters = @all_meters.checked_add(meters) else fail mistake("that's too far to add up")
   }
