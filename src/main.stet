@@ -5,12 +5,10 @@ import system
 import ./cards
 import ./itinerary { Choices }
 import ./overview
-import ./partings
-import ./reader
-import ./statements
+import ./reader { FileError }
 import ./trail { Trail }
 import ./units { DayLimit }
-import ./wording
+import ./warnings
 
 // Turns one description of a trail into walking directions, in either direction.
 type Command =
@@ -50,22 +48,17 @@ fn read(file: cli.File) -> Text {
   io.read_text(file.path()) catch e { fail Failure { exit_code: unreadable, message: "{e}" } }
 }
 
-fn parse(file: cli.File, text: Str) -> Trail {
-  reader.read(text) catch e {
-    fail Failure { exit_code: refused, message: "{file.text()}:{e.line_number}: {e.message}" }
-  }
+fn mistake_in(file: cli.File, error: FileError) -> Failure {
+  Failure { exit_code: refused, message: "{file.text()}:{error.line_number}: {error.message}" }
 }
 
-fn load(file: cli.File) -> Trail { parse(file, read(file)) }
+fn load(file: cli.File) -> Trail {
+  reader.read(read(file)) catch FileError(e) { fail mistake_in(file, e) }
+}
 
 fn check_file(file: cli.File) -> Text {
-  text = read(file)
-  _ = parse(file, text)
-  parsed = statements.parse_lines(text) catch _ { panic("every line has already been parsed") }
-  var warnings = wording.warnings(parsed) + partings.warnings(parsed)
-  warnings.sort_by(each => each.line_number)
-  lines = warnings.map(each => "line {each.line_number}: warning: {each.message}\n")
-  "{lines.join("")}The trail can be walked both ways, with {warnings.size.with_noun("warning", "warnings")}.\n"
+  found = warnings.find(read(file)) catch FileError(e) { fail mistake_in(file, e) }
+  warnings.report(found)
 }
 
 fn write_cards(trail: Trail, options: CardOptions) -> Text {

@@ -1,10 +1,9 @@
 import random { Rng }
 import server/scenarios { run_command }
 import ./main { expect_output, with_trail }
-import ./partings
 import ./reader
 import ./sketches
-import ./statements
+import ./warnings
 
 // One of the ways to write "Peña d'Orvilla": its accent, its apostrophe and its soft hyphens.
 type Spelling = List<Text>
@@ -61,8 +60,8 @@ test "from and to find a junction as a walker would, but need its accents" (seed
 
   id = trail.alternatives[0].start
   expect meant == id and trail.alternatives[0].end == id
-  warnings = partings.warnings(statements.parse_lines(text))
-  expect warnings.count(each => each.message.contains("leave {written(known[id])} on")) == 2
+  found = warnings.find(text)
+  expect found.count(each => each.message.contains("leave {written(known[id])} on")) == 2
 }
 
 const galicia = """

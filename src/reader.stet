@@ -8,12 +8,21 @@ import ./trail { Junction, Trail, knows_the_ways }
 
 pub data FileError { line_number: Int, message: Text }
 
+// A line that isn't blank or a comment.
+pub data Line { number: Int, statement: Statement }
+
+// A "from" or a "to" line, with the bearing on which its alternative leaves that junction.
+pub data End { line_number: Int, alternative: Text, junction: JunctionId, bearing: Bearing }
+
+// A trail, and the ends of its alternatives in the file's order.
+pub data Reading { trail: Trail, ends: List<End> }
+
 // Where the reader has got to, which decides what may come next. A case's `alternative` is the name
 // of the one that's being read, and is none on the main path.
 type Position =
   | after_title
   | after_alternative(alternative: Text)
-  | at_from(alternative: Text, id: JunctionId)
+  | at_from(alternative: Text, id: JunctionId, line_number: Int)
   | at_junction(alternative: Text?, id: JunctionId, sides: List<Bearing>)
   | walking(alternative: Text?, from: JunctionId, walk: Walk, landmarks: List<Landmark>)
   | at_to(id: JunctionId)
@@ -33,6 +42,7 @@ type Reader {
   ids_by_name: names.Index = names.Index([]),
   main: List<Leg> = [],  // This is empty until the whole main path has been read.
   alternatives: Map<Text, Alternative> = Map(),  // By the keys of their names.
+  ends: List<End> = [],
   legs: List<Leg> = [],  // Those of the path that's being read.
   position: Position = :after_title,
   all_meters: Int = 0,  // If this fits in an Int, so does every total of every route.
@@ -47,22 +57,38 @@ pub fn read(text: Str) -> Trail {
     every each in result.alternatives { knows_the_ways(result.junctions, each.legs) }
   }
 
+  Reading { trail, .. } = read_with(text, _ => {})
+  trail
+}
+
+// Hands each line to `keep` once it's accepted, since a trail has no line numbers.
+pub fn read_with(text: Str, keep: fn(take Line)) -> Reading {
+  claim if succeeds { knows_the_ways(result.trail.junctions, result.trail.main) }
+  claim if succeeds {
+    every each in result.trail.alternatives { knows_the_ways(result.trail.junctions, each.legs) }
+  }
+
   var reader: Reader? = none, last_line_number = 1
   {
-    for index, line in text.lines() {
-      statement = statements.parse(line) catch e {
+    for index, written in text.lines() {
+      statement = statements.parse(written) catch e {
         fail FileError { line_number: index + 1, message: e.message }
       }
 
-      if statement is some(found) {
-        last_line_number = index + 1
-        if edit reader is some(started) { started.add(found) } else { reader = Reader.new(found) }
+      line = Line { number: index + 1, statement: statement else continue }
+      last_line_number = line.number
+      if edit reader is some(started) {
+        started.add(line)
+      } else {
+        reader = Reader.new(line.statement)
       }
+
+      keep(line)
     }
 
     var finished = reader else fail mistake("the file describes no trail")
     finished.end_path()
-    finished.trail()
+    finished.into_reading()
   } catch Mistake(e) {
     fail FileError { line_number: last_line_number, message: e.message }
   }
@@ -73,7 +99,8 @@ fn Reader.new(first: Statement) -> Reader {
   Reader { title }
 }
 
-fn Reader.add(edit self, statement: Statement) {
+fn Reader.add(edit self, line: Line) {
+  statement = line.statement
   if @hidden_side(statement) is some(bearing) {
     fail mistake(
       "the junction's own path leaves on bearing {bearing}, so the \"side\" needs one of its own"
@@ -93,8 +120,8 @@ fn Reader.add(edit self, statement: Statement) {
     :walk(walk) => @start_walk(walk)
     :landmark(landmark) => @add_landmark(landmark)
     :alternative(name) => @start_alternative(name)
-    :from(name) => @leave_main_path(name)
-    :to(name) => @rejoin_main_path(name)
+    :from(name) => @leave_main_path(name, line.number)
+    :to(name) => @rejoin_main_path(name, line.number)
   }
 }
 
@@ -108,7 +135,7 @@ fn Reader.hidden_side(self, statement: Statement) -> Bearing? {
       :walk(walk) if sides.has(walk.leaving) => walk.leaving
       else => none
     }
-    :at_from(_, id) | :at_to(id) => match statement {
+    :at_from(_, id, _) | :at_to(id) => match statement {
       :side(bearing) if @is_main_bearing(id, bearing) => bearing
       else => none
     }
@@ -144,7 +171,7 @@ fn Reader.add_junction(edit self, junction: Junction) {
 }
 
 fn Reader.add_side(edit self, bearing: Bearing) {
-  :at_junction(_, id, _) | :at_from(_, id) =
+  :at_junction(_, id, _) | :at_from(_, id, _) =
     @position else fail mistake("a side way has to follow its junction")
   @junctions[id].ways.add(bearing)
   if edit @position is :at_junction(_, _, sides) { sides.push(bearing) }
@@ -158,9 +185,12 @@ fn Reader.add_beds(edit self) {
 }
 
 fn Reader.start_walk(edit self, walk: Walk) {
-  :at_junction(_, from, _) | :at_from(_, from) =
+  :at_junction(_, from, _) | :at_from(_, from, _) =
     @position else fail mistake("a walk has to follow a place or a junction")
-  if @position is :at_from(alternative, _) { @check_parting(alternative, from, walk.leaving) }
+  if @position is :at_from(alternative, _, line_number) {
+    @add_end(End { line_number, alternative, junction: from, bearing: walk.leaving })
+  }
+
   for meters in [walk.meters, walk.climb, walk.descent] {
     @all_meters = @all_meters.checked_add(meters) else fail mistake("that's too far to add up")
   }
@@ -211,13 +241,13 @@ fn Reader.start_alternative(edit self, name: Str) {
   @position = :after_alternative(name)
 }
 
-fn Reader.leave_main_path(edit self, name: Str) {
+fn Reader.leave_main_path(edit self, name: Str, line_number: Int) {
   :after_alternative(alternative) =
     @position else fail mistake("\"from\" has to follow \"alternative\"")
-  @position = :at_from(alternative, @main_junction(name))
+  @position = :at_from(alternative, @main_junction(name), line_number)
 }
 
-fn Reader.rejoin_main_path(edit self, name: Str) {
+fn Reader.rejoin_main_path(edit self, name: Str, line_number: Int) {
   alternative =
     @position.open_alternative() else fail mistake("only an alternative ends with \"to\"")
   to = @main_junction(name)
@@ -226,7 +256,8 @@ fn Reader.rejoin_main_path(edit self, name: Str) {
 
   described = replace(edit @legs, [])
   from = described[0].from
-  @check_parting(alternative, to, compass.opposite(described[described.size - 1].arriving))
+  bearing = compass.opposite(described[described.size - 1].arriving)
+  @add_end(End { line_number, alternative, junction: to, bearing })
 
   // It may have been surveyed from either end.
   legs = if from <= to { described } else { route.reversed(described) }
@@ -245,11 +276,14 @@ fn Reader.main_junction(self, name: Str) -> JunctionId {
   fail mistake("\"{name}\" isn't on the main path")
 }
 
-// If two paths left a junction on one bearing, no direction could tell them apart.
-fn Reader.check_parting(self, alternative: Str, id: JunctionId, bearing: Bearing) {
-  if @is_main_bearing(id, bearing) {
-    fail mistake("\"{alternative}\" has the main path's own bearing at \"{@junctions[id].name}\"")
+fn Reader.add_end(edit self, take end: End) {
+  // If two paths left a junction on one bearing, no direction could tell them apart.
+  if @is_main_bearing(end.junction, end.bearing) {
+    junction = @junctions[end.junction].name
+    fail mistake("\"{end.alternative}\" has the main path's own bearing at \"{junction}\"")
   }
+
+  @ends.push(end)
 }
 
 fn Reader.end_path(edit self) {
@@ -271,11 +305,8 @@ fn check_end_of_trail(junction: Junction) {
   }
 }
 
-fn Reader.trail(self) -> Trail {
-  Trail {
-    title: @title,
-    junctions: @junctions,
-    main: @main,
-    alternatives: @alternatives.values().sorted_by(each => each.rank()),
-  }
+fn Reader.into_reading(take self) -> Reading {
+  ranked = @alternatives.values().sorted_by(each => each.rank())
+  trail = Trail { title: @title, junctions: @junctions, main: @main, alternatives: ranked }
+  Reading { trail, ends: @ends }
 }

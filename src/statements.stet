@@ -59,8 +59,6 @@ pub fn parse(line: Str) -> Statement? {
   }
 }
 
-pub fn parse_lines(text: Str) -> List<Statement?> { text.lines().map(line => parse(line)) }
-
 // Returns the text before the first "#" that stands by itself after a space or a tab, and the rest.
 fn cut_comment(line: Str) -> (Str, Str) {
   for at in 1..line.size {

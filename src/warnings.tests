@@ -9,7 +9,22 @@ import ./reader
 import ./samples { hill }
 import ./sketches
 
-fn warnings_in(text: Str) -> List<Warning> { warnings(statements.parse_lines(text)) }
+// Its one-way words are all in a comment, or are mirrored on the walk home.
+const plain = """
+  # left
+
+  trail T
+  place A
+    walk 5 m, bearing 0, up 1 m, down 1 m
+      landmark 1 m, left, a well
+  junction
+    walk 5 m, bearing 0
+  place B
+  alternative X
+  from B
+    walk 5 m, bearing 90
+  to B
+  """
 
 test "every name that's printed is searched for each one-way word" {
   words = """
@@ -17,28 +32,27 @@ test "every name that's printed is searched for each one-way word" {
     Izquierda izquierdo DERECHA Derecho subida bajada
     """
   word = each(words.words().list())
-  start = each(
-    "trail",
-    "place",
-    "junction",
-    "alternative",
-    "walk 5 m, bearing 0, on",
-    "landmark 5 m, here,",
+  (at, start) = each(
+    (2, "trail"),
+    (3, "place"),
+    (4, "walk 5 m, bearing 0, on"),
+    (5, "landmark 5 m, here,"),
+    (6, "junction"),
+    (9, "alternative"),
   )
-  expect warnings_in("# left\n\n{start} the {word} one") == [
+  expect find(file_with(lines_of(plain), at, "{start} the {word} one")) == [
     Warning {
-      line_number: 3,
+      line_number: at + 1,
       message: "\"{word}\" in \"the {word} one\" won't change on the walk home",
     },
   ]
 }
 
-test "the words that are mirrored on the walk home get no warning" {
-  expect warnings_in("walk 5 m, bearing 0, up 1 m, down 1 m\nlandmark 1 m, left, a well").is_empty()
-}
+test "the words that are mirrored on the walk home get no warning" { expect find(plain).is_empty() }
 
 test "the title is printed on the walk home, so it's searched too" {
-  expect warnings_in("trail Subida a O Cebreiro").map(warning => warning.line_number) == [1]
+  text = plain.replace("# left\n\ntrail T", "trail Subida a O Cebreiro")
+  expect find(text).map(warning => warning.line_number) == [1]
 }
 
 test "no one-way word gets from a file to the cards for the walk home unwarned" (seed: u64) {
@@ -49,9 +63,7 @@ test "no one-way word gets from a file to the cards for the walk home unwarned" 
     trail = reader.read(text) catch _ { continue }  // The line doesn't end in a name of its own.
     via = if rng.chance(0.5) { trail.alternatives.map(each => each.name) } else { [] }
     home = cards.write(trail, itinerary.plan(trail, Choices { via, is_reversed: true }))
-    if home.contains("uphill") {
-      expect warnings_in(text).map(each => each.line_number) == [at + 1]
-    }
+    if home.contains("uphill") { expect find(text).map(each => each.line_number) == [at + 1] }
   }
 }
 
@@ -61,7 +73,7 @@ test "any word that the cards use for a side gets a warning in a name" (seed: u6
   printed = cards.write(trail, itinerary.plan(trail, Choices {}))
   for word in printed.split_in(ascii_set(" ,.\n")) {
     if word.contains("left") or word.contains("right") {
-      expect warnings_in("junction the {word} gate").size == 1
+      expect find(plain.replace("junction", "junction the {word} gate")).size == 1
     }
   }
 }
