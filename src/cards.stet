@@ -4,7 +4,7 @@ import ./directions { Day, Move, Step }
 import ./forks { Fork }
 import ./itinerary { Itinerary }
 import ./route { Landmark, Leg }
-import ./trail { Trail }
+import ./trail { Junction, Trail }
 import ./units
 
 // A line of a card. Its mark is the distance walked that day, in meters.
@@ -133,7 +133,7 @@ fn rows_of(trail: Trail, steps: Day) -> List<Row> {
 
     rows.append(remarks(step[0]))
     rows.push(Row { mark: none, text: "Walk {units.summary(totals)}.", is_detail: true })
-    rows.append(sights(trail, step, mark))
+    rows.append(small_print(trail, step, mark))
     mark += totals.meters
   }
 
@@ -274,8 +274,9 @@ fn turn_words(turn: Turn, fork: Fork?) -> Text {
   }
 }
 
-// Lists what the walker passes during a step, so that they can tell that they're still on track.
-fn sights(trail: Trail, step: Step, start_mark: Int) -> List<Row> {
+// The lines under a step. Most only list what the walker passes, so that they can tell that they're
+// still on track. One that says where to leave a named way has to be obeyed, and isn't a detail.
+fn small_print(trail: Trail, step: Step, start_mark: Int) -> List<Row> {
   claim tells_landmarks(result, step, start_mark)
   claim tells_ways_left(result, trail, step, start_mark)
 
@@ -283,9 +284,8 @@ fn sights(trail: Trail, step: Step, start_mark: Int) -> List<Row> {
   for index, move in step {
     invariant mark == start_mark + step[..index].sum(each => each.leg.meters)
 
-    if index > 0 and folded_junction(trail, step[index - 1].leg, move.leg) is some(text) {
-      is_detail = not could_miss_the_change(trail, step[index - 1].leg, move.leg)
-      rows.push(Row { mark, text: "  {text}", is_detail })
+    if index > 0 and folded_junction(trail, step[index - 1].leg, move.leg, mark) is some(row) {
+      rows.push(row)
     }
 
     for landmark in move.leg.landmarks {
@@ -298,35 +298,39 @@ fn sights(trail: Trail, step: Step, start_mark: Int) -> List<Row> {
   rows
 }
 
-fn folded_junction(trail: Trail, before: Leg, leg: Leg) -> Text? {
+fn folded_junction(trail: Trail, before: Leg, leg: Leg, mark: Int) -> Row? {
   junction = trail.junctions[leg.from]
-  if leg.way != before.way and not leg.way.is_empty() {
-    if junction.is_place {
-      return "Pass through {junction.name} and continue on {leg.way}."
-    }
+  is_new_way = leg.way != before.way
 
-    return "Continue on {leg.way}."
+  // Untold, the walker might stay on the way that they were on, so a short card keeps this line
+  // too.
+  could_stray = is_new_way and not before.way.is_empty() and junction.has_other_way(before, leg)
+
+  text = if is_new_way and not leg.way.is_empty() {
+    joining(junction, leg.way)
+  } else if could_stray {
+    // The way ahead has no name, so the line names the one to leave.
+    leaving(junction, before.way)
+  } else if junction.is_place {
+    "Pass through {junction.name}."
+  } else {
+    return none
   }
 
-  // The way ahead has no name, so the line names the one that the walker might stay on.
-  if leg.way != before.way and junction.has_other_way(before, leg) {
-    rest = "{before.way} and continue straight."
-    return if junction.is_place {
-      "Pass through {junction.name}, leave {rest}"
-    } else {
-      "Leave {rest}"
-    }
-  }
-
-  if junction.is_place { "Pass through {junction.name}." } else { none }
+  Row { mark, text: "  {text}", is_detail: not could_stray }
 }
 
-// Says whether the walker leaves a named way where there's another way to go. Untold, they might
-// take that one, so even a short card keeps the line.
-fn could_miss_the_change(trail: Trail, before: Leg, leg: Leg) -> Bool {
-  not before.way.is_empty()
-    and leg.way != before.way
-    and trail.junctions[leg.from].has_other_way(before, leg)
+fn joining(junction: Junction, way: Str) -> Text {
+  if junction.is_place {
+    "Pass through {junction.name} and continue on {way}."
+  } else {
+    "Continue on {way}."
+  }
+}
+
+fn leaving(junction: Junction, way: Str) -> Text {
+  rest = "{way} and continue straight."
+  if junction.is_place { "Pass through {junction.name}, leave {rest}" } else { "Leave {rest}" }
 }
 
 fn passing(landmark: Landmark) -> Text {
