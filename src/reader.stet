@@ -307,6 +307,8 @@ fn check_end_of_trail(junction: Junction) {
 
 fn Reader.into_reading(take self) -> Reading {
   ranked = @alternatives.values().sorted_by(each => each.rank())
+
+  // allow(slow-guard): the whole trail is only checked once, here.
   trail = Trail { title: @title, junctions: @junctions, main: @main, alternatives: ranked }
   Reading { trail, ends: @ends }
 }
