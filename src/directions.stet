@@ -1,4 +1,6 @@
 // Works out what the walker does at each junction, and folds the uneventful stretches together.
+part proofs/overnights
+
 import ./compass { Side, Turn }
 import ./forks { Fork }
 import ./nights
@@ -61,139 +63,6 @@ pub spec fn legs_in(days: [Day]) -> [Leg] { moves_in(days).map(move => move.leg)
 // How many legs the walker has covered at the start, and at the end of each day.
 pub spec fn bounds_of(days: [Day]) -> [Int] {
   range_list(0, days.size + 1).map(d => moves_in(days[..d]).size)
-}
-
-// Each day has the moves from one of the bounds to the next.
-proof fn a_day_lies_between_its_bounds(days: [Day], d: Int) {
-  require 0 <= d < days.size
-
-  spec bounds = bounds_of(days)
-
-  claim 0 <= bounds[d] <= bounds[d + 1] <= moves_in(days).size
-  claim moves_of(days[d]) == moves_in(days)[bounds[d]..bounds[d + 1]]
-}
-
-spec fn sets_out_from(day: Day, id: Int) -> Bool {
-  moves_of(day).first() is some(move) and move.leg.from == id
-}
-
-// Nobody is marched past their bed: each stop that the route leaves from begins a card.
-pub spec fn begins_a_card_at_each(days: [Day], stops: [JunctionId]) -> Bool {
-  every leg in legs_in(days) {
-    if stops.has(leg.from) {
-      any day in days { sets_out_from(day, leg.from) }
-    }
-  }
-}
-
-proof fn no_stop_is_passed(days: [Day], stops: [JunctionId]) {
-  spec legs = legs_in(days)
-  spec bounds = bounds_of(days)
-
-  require nights.divides(bounds, legs.size)
-  require every at in 1..legs.size {
-    if nights.is_stop(legs, stops, at) { bounds.has(at) }
-  }
-
-  claim begins_a_card_at_each(days, stops)
-
-  prove every leg in legs {
-    if stops.has(leg.from) {
-      any day in days { sets_out_from(day, leg.from) }
-    }
-  } by {
-    spec at = legs.find_where(each => each.from == leg.from) else 0
-    spec d = bounds.find(at) else 0
-    a_day_lies_between_its_bounds(days, d)
-  }
-}
-
-pub proof fn the_walker_sleeps_where_they_chose(days: [Day], stops: [JunctionId]) {
-  require nights.breaks_at(bounds_of(days), legs_in(days), stops)
-
-  claim begins_a_card_at_each(days, stops)
-
-  // Nobody is left for the night at a place that they didn't choose.
-  claim every d in 1..days.size {
-    moves_of(days[d]).first() is some(move) and stops.has(move.leg.from)
-  }
-
-  no_stop_is_passed(days, stops)
-  prove every d in 1..days.size {
-    moves_of(days[d]).first() is some(move) and stops.has(move.leg.from)
-  } by {
-    a_day_lies_between_its_bounds(days, d)
-  }
-}
-
-spec fn can_sleep_before(day: Day, junctions: [Junction], stops: [JunctionId]) -> Bool {
-  move = moves_of(day).first() else return false
-  stops.has(move.leg.from) or junctions.get(move.leg.from) is some(junction) and junction.has_beds
-}
-
-pub proof fn the_walker_has_a_bed_within_reach(
-  days: [Day],
-  junctions: [Junction],
-  stops: [JunctionId],
-  limit: Int,
-) {
-  require nights.fits(bounds_of(days), legs_in(days), junctions, stops, limit)
-
-  claim begins_a_card_at_each(days, stops)
-
-  // Nobody is given a card that's longer than they can walk.
-  claim every day in days { moves_of(day).sum(move => move.leg.meters) <= limit }
-
-  // Nobody is left for the night without a bed, unless they chose that place.
-  claim every d in 1..days.size { can_sleep_before(days[d], junctions, stops) }
-
-  spec bounds = bounds_of(days)
-  spec legs = legs_in(days)
-  no_stop_is_passed(days, stops)
-  prove every d in 0..days.size { moves_of(days[d]).sum(move => move.leg.meters) <= limit } by {
-    a_day_lies_between_its_bounds(days, d)
-    prove legs[..bounds[d + 1]] == legs[..bounds[d]] + moves_of(days[d]).map(move => move.leg)
-  }
-
-  prove every d in 1..days.size { can_sleep_before(days[d], junctions, stops) } by {
-    a_day_lies_between_its_bounds(days, d)
-  }
-}
-
-// Says whether two walks are equally long, with climb for descent and left for right.
-pub spec fn mirrors(home: [Day], out: [Day]) -> Bool {
-  (back, there) = (moves_in(home), moves_in(out))
-  legs_in(home).sum(leg => leg.meters) == legs_in(out).sum(leg => leg.meters)
-    and legs_in(home).sum(leg => leg.climb) == legs_in(out).sum(leg => leg.descent)
-    and legs_in(home).sum(leg => leg.descent) == legs_in(out).sum(leg => leg.climb)
-    and back.size == there.size
-    and every i in 1..there.size {
-      there[i].turn is some(one)
-        and back[there.size - i].turn is some(other)
-        and compass.are_mirror_images(one, other)
-    }
-}
-
-pub proof fn retracing_mirrors_the_moves(home: [Day], out: [Day], junctions: [Junction]) {
-  require route.retraces_all(legs_in(home), legs_in(out))
-  require follows(moves_in(home), legs_in(home), junctions)
-  require follows(moves_in(out), legs_in(out), junctions)
-
-  claim mirrors(home, out)
-
-  route.retracing_swaps_the_totals(legs_in(home), legs_in(out))
-  spec back = moves_in(home)
-  spec there = moves_in(out)
-  prove every i in 1..there.size {
-    there[i].turn is some(one)
-      and back[there.size - i].turn is some(other)
-      and compass.are_mirror_images(one, other)
-  } by {
-    spec j = there.size - i
-    prove route.retraces(legs_in(home)[j], legs_in(out)[i - 1])
-    prove route.retraces(legs_in(home)[j - 1], legs_in(out)[i])
-    compass.walking_back_mirrors_the_turn(there[i - 1].leg.arriving, there[i].leg.leaving)
-  }
 }
 
 // Says whether `moves[turn]` begins at most 100 m after `moves[at]` does, with no turn between

@@ -1,11 +1,14 @@
 // Turns a walker's choices into the route that they'll walk.
+part proofs/walk_home
+
 import ./alternatives { Alternative, Overlap }
+import ./compass
 import ./directions { Day, bounds_of, legs_in, moves_in }
 import ./names
 import ./nights { Stretch }
 import ./route { JunctionId, Leg, leads }
 import ./sections
-import ./trail { Trail }
+import ./trail { Junction, Trail }
 import ./units
 
 pub data Choices {
@@ -274,21 +277,6 @@ proof fn stops_are_passed(trail: Trail, stops: [Text], legs: [Leg]) {
   require every name in stops { id_of_place(trail, name) is not none }
 
   claim are_on_route(trail, stops, legs) == every id in ids_of(trail, stops) { passes(legs, id) }
-}
-
-// Compares the two plans that a walker gets for one section, wherever they stop.
-pub proof fn the_walk_home_mirrors_the_walk_out(trail: Trail, there: Choices, back: Choices) {
-  require there.via == back.via, not there.is_reversed, back.is_reversed
-  require there.from == back.to, there.to == back.from
-
-  claim if plan(trail, there) returns out and plan(trail, back) returns home {
-    route.retraces_all(legs_in(home.days), legs_in(out.days))
-      and directions.mirrors(home.days, out.days)
-  }
-
-  if plan(trail, there) returns out and plan(trail, back) returns home {
-    directions.retracing_mirrors_the_moves(home.days, out.days, trail.junctions)
-  }
 }
 
 fn alternative_index(trail: Trail) -> names.Index {
