@@ -1,8 +1,10 @@
 // Puts directions into words.
 import ./compass { Side, Turn }
-import ./directions { Day, Move, Step }
+import ./directions { Day }
+import ./folding { Step }
 import ./forks { Fork }
 import ./itinerary { Itinerary }
+import ./moves { Move }
 import ./route { Landmark, Leg }
 import ./trail { Junction, Trail }
 import ./units
@@ -65,7 +67,7 @@ fn day_label(index: Int, day_count: Int) -> Text {
 }
 
 fn legs_of(day: Day) -> List<Leg> {
-  claim result == directions.moves_of(day).map(move => move.leg)
+  claim result == folding.moves_of(day).map(move => move.leg)
 
   day.flat_map(step => step.map(move => move.leg))
 }

@@ -4,6 +4,8 @@ part proofs/walk_home
 import ./alternatives { Alternative, Overlap }
 import ./compass
 import ./directions { Day, bounds_of, legs_in, moves_in }
+import ./folding
+import ./moves
 import ./names
 import ./nights { Stretch }
 import ./route { JunctionId, Leg, leads }
@@ -165,7 +167,7 @@ pub fn plan(trail: Trail, choices: Choices) -> Itinerary {
   }
 
   claim if succeeds {
-    directions.follows(moves_in(result.days), legs_in(result.days), trail.junctions)
+    moves.follows(moves_in(result.days), legs_in(result.days), trail.junctions)
   }
 
   claim if succeeds and choices.max_day is none {
@@ -178,13 +180,11 @@ pub fn plan(trail: Trail, choices: Choices) -> Itinerary {
   }
 
   claim if succeeds {
-    every day in result.days { directions.is_well_folded(day, trail.junctions) }
+    every day in result.days { folding.is_well_folded(day, trail.junctions) }
   }
 
   claim if succeeds {
-    every day in result.days {
-      directions.has_a_step_at_each_wrong_turn(day, trail.junctions)
-    }
+    every day in result.days { folding.has_a_step_at_each_wrong_turn(day, trail.junctions) }
   }
 
   claim if succeeds {

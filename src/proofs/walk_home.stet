@@ -31,8 +31,8 @@ pub spec fn mirrors(home: [Day], out: [Day]) -> Bool {
 
 pub proof fn retracing_mirrors_the_moves(home: [Day], out: [Day], junctions: [Junction]) {
   require route.retraces_all(legs_in(home), legs_in(out))
-  require directions.follows(moves_in(home), legs_in(home), junctions)
-  require directions.follows(moves_in(out), legs_in(out), junctions)
+  require moves.follows(moves_in(home), legs_in(home), junctions)
+  require moves.follows(moves_in(out), legs_in(out), junctions)
 
   claim mirrors(home, out)
 
