@@ -24,7 +24,7 @@ pub fn day_by_day(legs: [Leg], junctions: [Junction], bounds: [Int]) -> List<Day
 
   claim bounds_of(result) == bounds
   claim every day in result { folding.is_well_folded(day, junctions) }
-  claim every day in result { folding.has_a_step_at_each_wrong_turn(day, junctions) }
+  claim every day in result { folding.nobody_turns_too_soon(day, junctions) }
 
   // No turn is folded away: by its own bearings, each junction inside a step is straight on.
   claim every day in result, step in day, i in 1..step.size {
@@ -62,8 +62,8 @@ pub fn day_by_day(legs: [Leg], junctions: [Junction], bounds: [Int]) -> List<Day
     )
   }
 
-  prove every day in folded { folding.has_a_step_at_each_wrong_turn(day, junctions) } by {
-    folding.no_wrong_turn_is_folded(day, junctions, day.size)
+  prove every day in folded { folding.nobody_turns_too_soon(day, junctions) } by {
+    folding.folding_lets_nobody_turn_too_soon(day, junctions, day.size)
   }
 
   folded

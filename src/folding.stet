@@ -26,9 +26,7 @@ pub fn fold(moves: [Move], junctions: [Junction]) -> List<Step> {
       is_a_step(each, moves_of(steps[..k]).size, moves, junctions)
     }
 
-    if at > 0 and (is_eventful(move) or has_wrong_turn(moves, junctions, at)) {
-      steps.push(replace(edit step, []))
-    }
+    if at > 0 and needs_step(moves, junctions, at) { steps.push(replace(edit step, [])) }
 
     step.push(move)
   }
@@ -37,31 +35,36 @@ pub fn fold(moves: [Move], junctions: [Junction]) -> List<Step> {
   steps
 }
 
-fn is_eventful(move: Move) -> Bool {
-  move.turn != :straight or move.fork is not none or move.changes_path
+// Says whether the junction where `moves[at]` begins needs an instruction of its own.
+fn needs_step(moves: [Move], junctions: [Junction], at: Size) -> Bool {
+  proved require 1 <= at < moves.size
+
+  move = moves[at]
+  move.turn != :straight
+    or move.fork is not none
+    or move.changes_path
+    or risks_turning_too_soon(moves, junctions, at)
 }
 
 // Says whether the walker could take a way where `moves[at]` begins for their next turn.
-fn has_wrong_turn(moves: [Move], junctions: [Junction], at: Size) -> Bool {
+fn risks_turning_too_soon(moves: [Move], junctions: [Junction], at: Size) -> Bool {
   proved require 1 <= at < moves.size
 
   claim result == could_turn_too_soon(moves, junctions, at)
 
-  side = side_of_close_turn(moves, at) else return false
-  heading = moves[at - 1].leg.arriving
-  junctions[moves[at].leg.from].ways.any(way => compass.turn_between(heading, way).side() == side)
-}
-
-// Returns the side of the first turn after `moves[at]`, if it's close to where that move begins.
-fn side_of_close_turn(moves: [Move], at: Size) -> Side? {
   var meters = 0
   for next in at + 1..moves.size {
     meters += moves[next - 1].leg.meters
-    if meters > max_meters_to_turn { return none }
-    if moves[next].turn != :straight { return moves[next].turn?.side() }
+    if meters > max_meters_to_turn { return false }
+    if moves[next].turn == :straight { continue }
+    side = moves[next].turn?.side() else return false
+    heading = moves[at - 1].leg.arriving
+    return junctions[moves[at].leg.from].ways.any(
+      way => compass.turn_between(heading, way).side() == side
+    )
   }
 
-  none
+  false
 }
 
 // The rest is what the claims ask of a day's steps. It shares no code with the folding.
@@ -115,7 +118,7 @@ spec fn lies_to(side: Side, heading: Int, way: Int) -> Bool {
 }
 
 // Nobody takes a way for their turn because their card said nothing of it: a step begins there.
-pub spec fn has_a_step_at_each_wrong_turn(day: [Step], junctions: [Junction]) -> Bool {
+pub spec fn nobody_turns_too_soon(day: [Step], junctions: [Junction]) -> Bool {
   every at in 1..moves_of(day).size {
     if could_turn_too_soon(moves_of(day), junctions, at) {
       any k in 0..day.size { moves_of(day[..k]).size == at }
@@ -123,7 +126,7 @@ pub spec fn has_a_step_at_each_wrong_turn(day: [Step], junctions: [Junction]) ->
   }
 }
 
-pub proof fn no_wrong_turn_is_folded(day: [Step], junctions: [Junction], count: Int) {
+pub proof fn folding_lets_nobody_turn_too_soon(day: [Step], junctions: [Junction], count: Int) {
   require is_well_folded(day, junctions), 0 <= count <= day.size
 
   claim every at in 1..moves_of(day[..count]).size {
@@ -132,5 +135,5 @@ pub proof fn no_wrong_turn_is_folded(day: [Step], junctions: [Junction], count: 
     }
   }
 
-  if count > 0 { no_wrong_turn_is_folded(day, junctions, count - 1) }
+  if count > 0 { folding_lets_nobody_turn_too_soon(day, junctions, count - 1) }
 }

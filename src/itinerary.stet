@@ -184,7 +184,7 @@ pub fn plan(trail: Trail, choices: Choices) -> Itinerary {
   }
 
   claim if succeeds {
-    every day in result.days { folding.has_a_step_at_each_wrong_turn(day, trail.junctions) }
+    every day in result.days { folding.nobody_turns_too_soon(day, trail.junctions) }
   }
 
   claim if succeeds {
