@@ -1,7 +1,8 @@
 import random
-import ./itinerary { Choices, Refusal }
+import ./itinerary { Choices }
 import ./model { Wish }
 import ./reader
+import ./refusals { Refusal }
 import ./sketches { Sketch }
 
 // Compares the whole output with the model's, out and home. Returns what was printed or refused.

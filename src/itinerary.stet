@@ -1,17 +1,17 @@
 // Turns a walker's choices into the route that they'll walk.
 part proofs/walk_home
 
-import ./alternatives { Alternative, Overlap }
+import ./alternatives { Alternative }
 import ./compass
 import ./directions { Day, bounds_of, legs_in, moves_in }
 import ./folding
 import ./moves
 import ./names
-import ./nights { Stretch }
+import ./nights
+import ./refusals
 import ./route { JunctionId, Leg, leads }
 import ./sections
 import ./trail { Junction, Trail }
-import ./units
 
 pub data Choices {
   via: List<Text> = [],
@@ -29,9 +29,6 @@ data Section { via: List<Text>, legs: List<Leg>, stops: List<JunctionId> }
 data Places { from: JunctionId, to: JunctionId, stops: List<JunctionId> }
 
 pub data Itinerary { via: List<Text>, days: List<Day> }
-
-// Why the walker can't have what they asked for.
-pub data Refusal { message: Text }
 
 // What a typed name stands for. The claims take these as given, so they're only tested.
 fn position_of_alternative(trail: Trail, name: Str) -> Size? { alternative_index(trail).find(name) }
@@ -195,7 +192,7 @@ pub fn plan(trail: Trail, choices: Choices) -> Itinerary {
   Section { via, legs, stops } = find_section(trail, choices)
   bounds = if choices.max_day is some(limit) {
     nights.with_limit(legs, trail.junctions, stops, limit) catch e {
-      fail explain_lack_of_beds(trail, e)
+      fail refusals.lack_of_beds(trail, e)
     }
   } else {
     nights.at_stops(legs, stops)
@@ -237,7 +234,7 @@ fn find_section(trail: Trail, choices: Choices) -> Section {
   chosen = find_alternatives(trail, choices.via)
   prove are_known(trail, choices.via) and chosen == chosen_by(trail, choices.via)
   proof choosing_keeps_order_and_overlaps(trail, choices.via)
-  var legs = alternatives.splice(trail.main, chosen) catch e { fail explain_overlap(trail, e) }
+  var legs = alternatives.splice(trail.main, chosen) catch e { fail refusals.overlap(trail, e) }
   prove legs == whole
   prove every each in chosen { whole.has(each.legs[0]) }
   prove walks_each(whole, chosen)
@@ -313,8 +310,7 @@ fn find_alternatives(trail: Trail, typed: [Text]) -> List<Alternative> {
       positions.has(position) == is_chosen(trail, typed[..done], position)
     }
 
-    positions.add(index.find(name)
-      else fail Refusal { message: "no alternative is named \"{name}\"" })
+    positions.add(index.find(name) else fail refusals.unknown_alternative(name))
   }
 
   var chosen = List<Alternative>()
@@ -379,8 +375,8 @@ fn find_place(
   on_route: Set<JunctionId>,
   name: Str,
 ) -> JunctionId {
-  id = index.find(name) else fail Refusal { message: "no place is named \"{name}\"" }
-  if not on_route.has(id) { fail explain_missed_place(trail, id) }
+  id = index.find(name) else fail refusals.unknown_place(name)
+  if not on_route.has(id) { fail refusals.missed_place(trail, id) }
   id
 }
 
@@ -393,49 +389,15 @@ fn check_section(trail: Trail, legs: [Leg], places: Places, chosen: [Alternative
       and (every id in places.stops { passes(legs, id) })
       and walks_each(legs, chosen))
 
-  section = "your section from \"{trail.name_of(places.from)}\" to \"{trail.name_of(places.to)}\""
-  if legs.is_empty() {
-    hint = "its ends are in walking order, which --reverse turns around"
-    fail Refusal { message: "{section} doesn't end after it begins: {hint}" }
-  }
+  if legs.is_empty() { fail refusals.empty_section(trail, places.from, places.to) }
 
   passed = junctions_on(legs)
   if places.stops.first_where(id => not passed.has(id)) is some(id) {
-    fail Refusal { message: "the stop \"{trail.name_of(id)}\" is outside {section}" }
+    fail refusals.stop_outside(trail, id, places.from, places.to)
   }
 
   walked = Set.of(legs.map(leg => leg.alternative))
   if chosen.first_where(each => not walked.has(each.name)) is some(missed) {
-    fail Refusal { message: "the alternative \"{missed.name}\" is outside {section}" }
+    fail refusals.alternative_outside(trail, missed.name, places.from, places.to)
   }
-}
-
-fn explain_missed_place(trail: Trail, id: JunctionId) -> Refusal {
-  reason = if id <= trail.main.size {
-    "an alternative that you chose bypasses it"
-  } else {
-    holder = trail.alternatives.first_where(each => each.legs.any(leg => leg.to == id))
-      else panic("a junction that's off the main path is on an alternative")
-    "it's on the alternative \"{holder.name}\""
-  }
-
-  Refusal { message: "\"{trail.name_of(id)}\" isn't on your route: {reason}" }
-}
-
-fn explain_overlap(trail: Trail, overlap: Overlap) -> Refusal {
-  (first, second) = (overlap.first, overlap.second)
-  start = trail.name_of(second.start)
-  end = trail.name_of(min(first.end, second.end))
-  reason = if second.start == second.end {
-    "the first bypasses {start}, where the second begins"
-  } else {
-    "both replace the main path from {start} to {end}"
-  }
-
-  Refusal { message: "\"{first.name}\" and \"{second.name}\" can't both be chosen: {reason}" }
-}
-
-fn explain_lack_of_beds(trail: Trail, stretch: Stretch) -> Refusal {
-  ends = "{trail.name_of(stretch.from)} and {trail.name_of(stretch.to)}"
-  Refusal { message: "no beds in the {units.distance(stretch.meters)} between {ends}" }
 }
