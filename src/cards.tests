@@ -1,5 +1,6 @@
 import random
-import ./itinerary { Choices }
+import ./choices { Choices }
+import ./itinerary
 import ./model { Wish }
 import ./reader
 import ./refusals { Refusal }

@@ -3,7 +3,8 @@ import cli
 import io
 import system
 import ./cards
-import ./itinerary { Choices }
+import ./choices { Choices }
+import ./itinerary
 import ./overview
 import ./reader { FileError }
 import ./trail { Trail }

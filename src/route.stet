@@ -47,6 +47,20 @@ pub spec fn leads(legs: [Leg], start: Int, end: Int) -> Bool {
     and every i in 1..legs.size { legs[i - 1].to == legs[i].from }
 }
 
+pub spec fn passes(legs: [Leg], id: Int) -> Bool {
+  any leg in legs { leg.from == id or leg.to == id }
+}
+
+pub fn junctions_on(legs: [Leg]) -> Set<JunctionId> {
+  proved require every i in 1..legs.size { legs[i - 1].to == legs[i].from }
+
+  claim every id: JunctionId { result.has(id) == passes(legs, id) }
+
+  var ids = Set.of(legs.map(leg => leg.to))
+  ids.add(legs[0].from)
+  ids
+}
+
 spec fn is_same_spot(out: Landmark, home: Landmark, leg_meters: Int) -> Bool {
   home.name == out.name
     and home.at + out.at == leg_meters

@@ -1,8 +1,9 @@
 import random
 import server/scenarios { run_command, write_file }
 import ./cards
+import ./choices { Choices }
 import ./edits { file_with, lines_of }
-import ./itinerary { Choices }
+import ./itinerary
 import ./main { expect_failure, expect_output, with_trail }
 import ./model
 import ./reader
