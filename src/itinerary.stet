@@ -3,8 +3,8 @@ part proofs/walk_home
 
 import ./alternatives { Alternative }
 import ./choices {
-  Choices, Places, are_known, are_on_route, chosen_by, chosen_positions, destination,
-  find_alternatives, find_places, ids_of, is_chosen, is_end_on_route, origin, stops_are_passed,
+  Choices, Places, are_known, are_on_route, chosen_by, destination, find_places, ids_of,
+  is_end_on_route, origin, stops_are_passed,
 }
 import ./compass
 import ./directions { Day, bounds_of, legs_in, moves_in }
@@ -15,22 +15,12 @@ import ./refusals
 import ./route { JunctionId, Leg, junctions_on, leads, passes }
 import ./sections
 import ./trail { Junction, Trail }
+import ./variants { Variant, has_overlap, walk_out, walks_each }
 
 // What the walker covers, in walking order.
 data Section { via: List<Text>, legs: List<Leg>, stops: List<JunctionId> }
 
 pub data Itinerary { via: List<Text>, days: List<Day> }
-
-spec fn has_overlap(trail: Trail, via: [Text]) -> Bool {
-  any i, a in trail.alternatives, j, b in trail.alternatives {
-    i != j and is_chosen(trail, via, i) and is_chosen(trail, via, j) and alternatives.overlap(a, b)
-  }
-}
-
-// The chosen route, from the start of the trail to its end.
-spec fn walk_out(trail: Trail, via: [Text]) -> [Leg] {
-  alternatives.spliced(trail.main, chosen_by(trail, via), trail.main.size)
-}
 
 // The ground that the section covers, in the trail's own direction.
 spec fn section_out(trail: Trail, choices: Choices) -> [Leg] {
@@ -40,12 +30,6 @@ spec fn section_out(trail: Trail, choices: Choices) -> [Leg] {
     sections.between(out, to, from)
   } else {
     sections.between(out, from, to)
-  }
-}
-
-spec fn walks_each(legs: [Leg], chosen: [Alternative]) -> Bool {
-  every each in chosen {
-    any leg in legs { leg.alternative == each.name }
   }
 }
 
@@ -162,13 +146,8 @@ fn find_section(trail: Trail, choices: Choices) -> Section {
     succeeds and out == whole
   }
 
-  chosen = find_alternatives(trail, choices.via)
-  prove are_known(trail, choices.via) and chosen == chosen_by(trail, choices.via)
-  proof choosing_keeps_order_and_overlaps(trail, choices.via)
-  var legs = alternatives.splice(trail.main, chosen) catch e { fail refusals.overlap(trail, e) }
-  prove legs == whole
-  prove every each in chosen { whole.has(each.legs[0]) }
-  prove walks_each(whole, chosen)
+  Variant { chosen, legs: spliced } = variants.find(trail, choices.via)
+  var legs = spliced
   proof sections.only_keeps_legs(whole, origin(trail, choices), destination(trail, choices))
   proof sections.only_keeps_legs(whole, destination(trail, choices), origin(trail, choices))
   prove every id: JunctionId {
@@ -199,24 +178,6 @@ proof fn retracing_passes_the_same(home: [Leg], out: [Leg], chosen: [Alternative
 
   claim every id: JunctionId { passes(home, id) == passes(out, id) }
   claim walks_each(home, chosen) == walks_each(out, chosen)
-}
-
-proof fn choosing_keeps_order_and_overlaps(trail: Trail, via: [Text]) {
-  spec chosen = chosen_by(trail, via)
-
-  claim every each in chosen { each.end <= trail.main.size }
-  claim every i in 1..chosen.size { chosen[i - 1].rank() <= chosen[i].rank() }
-  claim has_overlap(trail, via)
-    == any j in 0..chosen.size, i in 0..j { alternatives.overlap(chosen[i], chosen[j]) }
-
-  spec positions = chosen_positions(trail, via)
-  spec all = trail.alternatives
-  prove every j in 0..all.size, i in 0..j { all[i].rank() <= all[j].rank() }
-  prove if has_overlap(trail, via) {
-    any j in 0..chosen.size, i in 0..j {
-      alternatives.overlap(all[positions[i]], all[positions[j]])
-    }
-  }
 }
 
 // Refuses a section that's empty, or that leaves out something which the walker chose.
