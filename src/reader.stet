@@ -262,6 +262,9 @@ fn Reader.rejoin_main_path(edit self, name: Str, line_number: Int) {
   // It may have been surveyed from either end.
   legs = if from <= to { described } else { route.reversed(described) }
 
+  // Either way round, its legs leave their junctions on the same bearings.
+  prove knows_the_ways(@junctions, legs)
+
   // allow(slow-guard): each alternative's legs are only checked once, here.
   @alternatives[names.key(alternative)] = Alternative {
     name: alternative,

@@ -146,6 +146,7 @@ pub spec fn section_out(trail: Trail, choices: Choices) -> [Leg] {
 
 // The legs from the first visit to `first` until the last visit to `last`.
 spec fn between(legs: [Leg], first: Int, last: Int) -> [Leg] {
+  opaque
   range_list(0, legs.size).filter(at => is_between(legs, at, first, last)).map(at => legs[at])
 }
 
