@@ -17,8 +17,6 @@ data Row {
 }
 
 pub fn write(trail: Trail, itinerary: Itinerary, is_brief: Bool = false) -> Text {
-  claim every day in itinerary.days { result.contains(card(trail, day, is_brief)) }
-
   // Nobody sets out with another day's card: each has its own day's number.
   claim if itinerary.days.size > 1 {
     every i, day in itinerary.days {

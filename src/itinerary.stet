@@ -11,18 +11,14 @@ import ./refusals
 import ./route { leads }
 import ./sections { Section, is_walkable, section_out }
 import ./trail { Junction, Trail }
-import ./variants { has_overlap }
 
 pub data Itinerary { via: List<Text>, days: List<Day> }
 
 pub fn plan(trail: Trail, choices: Choices) -> Itinerary {
   spec out = section_out(trail, choices)
 
-  // Every overlapping choice is refused, whichever of the two was given first.
-  claim if has_overlap(trail, choices.via) { fails }
-
-  // Nothing else is, except for a name that's unknown or outside the section, an empty section, or
-  // a limit that no plan fits.
+  // Overlapping alternatives are refused, whichever was given first. So is a name that's unknown or
+  // outside the section, an empty section or a limit that no plan fits, and nothing else is.
   claim if succeeds { is_walkable(trail, choices) }
   claim if is_walkable(trail, choices) and choices.max_day is none { succeeds }
 

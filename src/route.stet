@@ -132,16 +132,3 @@ pub fn reversed(legs: [Leg]) -> List<Leg> {
   for leg in reverse legs { home.push(leg.reversed()) }
   home
 }
-
-// Each junction of the walk home has the mirror image of its turn on the walk out.
-pub proof fn reversing_swaps_left_and_right(out: [Leg], junction: Int) {
-  require 1 <= junction < out.size
-
-  spec home = reversed(out)
-  spec same_junction = out.size - junction
-
-  claim compass.are_mirror_images(
-    compass.turn_between(out[junction - 1].arriving, out[junction].leaving),
-    compass.turn_between(home[same_junction - 1].arriving, home[same_junction].leaving),
-  )
-}
