@@ -122,6 +122,7 @@ pub fn choose(halts: [Halt], limit: Int) -> List<Int> {
   last = halts.size - 1
   var best = List.filled(halts.size, Onward { next: last, days: 0, squares: 0 })
   for from in reverse 0..last {
+    // No days are left at the last halt, and each plan is built on that.
     invariant best.size == halts.size and best[last].days == 0 and best[last].squares == 0
     invariant every k in from..last { is_best(best[k], halts, best, k, limit) }
 
