@@ -61,8 +61,8 @@ pub fn read(text: Str) -> Trail {
   trail
 }
 
-// Hands each line to `keep` once it's accepted, since a trail has no line numbers.
-pub fn read_with(text: Str, keep: fn(take Line)) -> Reading {
+// Shows each line to `visit` once it's accepted, since a trail has no line numbers.
+pub fn read_with(text: Str, visit: fn(Line)) -> Reading {
   claim if succeeds { knows_the_ways(result.trail.junctions, result.trail.main) }
   claim if succeeds {
     every each in result.trail.alternatives { knows_the_ways(result.trail.junctions, each.legs) }
@@ -83,7 +83,7 @@ pub fn read_with(text: Str, keep: fn(take Line)) -> Reading {
         reader = Reader.new(line.statement)
       }
 
-      keep(line)
+      visit(line)
     }
 
     var finished = reader else fail mistake("the file describes no trail")
@@ -153,7 +153,7 @@ fn Reader.is_main_bearing(self, id: JunctionId, bearing: Bearing) -> Bool {
   follows_onward or follows_back
 }
 
-fn Reader.add_junction(edit self, junction: Junction) {
+fn Reader.add_junction(edit self, take junction: Junction) {
   if @position is :after_alternative(_) {
     fail mistake("an alternative has to begin with \"from\"")
   }
@@ -166,8 +166,7 @@ fn Reader.add_junction(edit self, junction: Junction) {
 
   @ids_by_name.add(junction.name, id)
   @junctions.push(junction)
-  if @position is not :after_title { @end_walk(id) }
-  @position = :at_junction(@position.open_alternative(), id, [])
+  if @position is :after_title { @position = :at_junction(none, id, []) } else { @end_walk(id) }
 }
 
 fn Reader.add_side(edit self, bearing: Bearing) {
@@ -211,11 +210,15 @@ fn Reader.add_landmark(edit self, landmark: Landmark) {
 }
 
 fn Reader.end_walk(edit self, to: JunctionId) {
-  :walking(alternative, from, walk, landmarks) =
-    @position else fail mistake("there has to be a walk between two junctions")
+  arrived: Position = :at_junction(@position.open_alternative(), to, [])
+  :walking(alternative, from, walk, landmarks) = replace(edit @position, arrived)
+    else fail mistake("there has to be a walk between two junctions")
 
   @junctions[from].ways.add(walk.leaving)
   @junctions[to].ways.add(compass.opposite(walk.arriving))
+
+  var passed = landmarks
+  passed.sort_by(landmark => landmark.at)
 
   // allow(slow-guard): each leg's landmarks are only checked once, here.
   @legs.push(Leg {
@@ -228,7 +231,7 @@ fn Reader.end_walk(edit self, to: JunctionId) {
     arriving: walk.arriving,
     way: walk.way,
     alternative: alternative else "",
-    landmarks: landmarks.sorted_by(landmark => landmark.at),
+    landmarks: passed,
   })
 }
 
@@ -309,7 +312,9 @@ fn check_end_of_trail(junction: Junction) {
 }
 
 fn Reader.into_reading(take self) -> Reading {
-  ranked = @alternatives.values().sorted_by(each => each.rank())
+  var ranked = List<Alternative>()
+  for _, each in take @alternatives { ranked.push(each) }
+  ranked.sort_by(each => each.rank())
 
   // allow(slow-guard): the whole trail is only checked once, here.
   trail = Trail { title: @title, junctions: @junctions, main: @main, alternatives: ranked }

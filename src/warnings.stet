@@ -1,7 +1,7 @@
 // What `check` says of a trail that can be read: the lines that could still mislead a walker.
 import unicode
 import ./compass { Bearing }
-import ./reader { Line, Reading }
+import ./reader { Reading }
 import ./route { JunctionId }
 import ./statements { Statement }
 
@@ -9,9 +9,13 @@ pub data Warning { line_number: Int, message: Text }
 
 // Returns them in line order. It fails as the reader does if the file has a mistake.
 pub fn find(text: Str) -> List<Warning> {
-  var lines = List<Line>()
-  reading = reader.read_with(text, line => lines.push(line))
-  var found = lines.filter_map(line => one_way_name(line)) + shared_stretches(reading)
+  var printed = List<(Int, Text)>()
+  reading = reader.read_with(text, line => {
+    if printed_name(line.statement) is some(name) { printed.push((line.number, name)) }
+  })
+
+  var found = printed.filter_map(((line_number, name)) => one_way_name(line_number, name))
+    + shared_stretches(reading)
   found.sort_by(each => each.line_number)
   found
 }
@@ -29,12 +33,11 @@ const one_way_words: List<Text> = [
 
 // Names are printed as they're written, in both directions. So one like "the left-hand track" would
 // mislead the walker on the way home.
-fn one_way_name(line: Line) -> Warning? {
-  name = try printed_name(line.statement)
+fn one_way_name(line_number: Int, name: Str) -> Warning? {
   words = unicode.split_where(name, c => not unicode.is_letter(c))
   word = try words.first_where(each => one_way_words.has(unicode.lower(each)))
   message = "\"{word}\" in \"{name}\" won't change on the walk home"
-  Warning { line_number: line.number, message }
+  Warning { line_number, message }
 }
 
 fn printed_name(statement: Statement) -> Text? {
