@@ -30,6 +30,8 @@
   any way within 60° of ahead. On a turn, it's any that turns to the same side by more than 20°. A
   "bear" also counts every way within 20° of ahead, and if there is one, the card says that the ways
   are "ahead or on your right", or left. So a fork one way may be only a merge the other way.
+- Where the way straight on splits in two, the card says "keep left" or "keep right". At any other
+  fork, and where the walk begins, it says how many ways there are, where they lie and which to take.
 - A section's first card has no way that the walker came in by, so "ahead" is along their own way.
   After a night, the turn and the fork go by the way they came in, as if they hadn't stopped.
 - A junction is folded if the walker goes straight on, it has no fork, they don't sleep there, no
