@@ -43,7 +43,8 @@ pub fn find(trail: Trail, choices: Choices) -> Section {
 
   Variant { chosen, legs: all_legs } = variants.find(trail, choices.via)
 
-  // So a stop that's refused for being off the route is outside the section too.
+  // Stops are looked for on the whole route. One that isn't there is outside the section too, since
+  // cutting adds no junction.
   proof passes_nothing_new(whole, origin(trail, choices), destination(trail, choices))
   proof passes_nothing_new(whole, destination(trail, choices), origin(trail, choices))
   places = find_places(trail, all_legs, choices)
